@@ -1,0 +1,42 @@
+// Expands a template's settings into the combinations that it runs on.
+
+// One setting, such as the platform, and the values to try for it.
+pub data Axis { name: Text, values: List<Text> }
+
+// One value for each axis, in the order of the axes.
+pub type Combination = List<Text>
+
+// The value that a pattern asks of the axis at this position.
+pub data Choice { axis: Size, value: Text }
+
+// Picks out the combinations that have all of these choices, whatever their other values.
+pub data Pattern { choices: List<Choice> }
+
+pub data Matrix {
+  axes: List<Axis> = [],
+  inclusions: List<Combination> = [],
+  exclusions: List<Pattern> = [],
+}
+
+pub fn Pattern.matches(self, combination: [Text]) -> Bool {
+  @choices.all(choice => {
+    choice.axis < combination.size and combination[choice.axis] == choice.value
+  })
+}
+
+// Returns each combination once. The last axis varies fastest, and the inclusions come at the end.
+pub fn Matrix.expand(self) -> List<Combination> {
+  candidates = Set.of(product(@axes) + @inclusions).keys()
+  candidates.filter(combination => not @exclusions.any(pattern => pattern.matches(combination)))
+}
+
+// With no axes there's one combination, the empty one, so a plain template becomes one job.
+fn product(axes: [Axis]) -> List<Combination> {
+  var combinations: List<Combination> = [[]]
+  for axis in axes { combinations = extended(combinations, axis.values) }
+  combinations
+}
+
+fn extended(prefixes: [Combination], values: [Text]) -> List<Combination> {
+  prefixes.flat_map(prefix => values.map(value => prefix + [value]))
+}
