@@ -1,0 +1,129 @@
+// Reads a pipeline's JSON into a Plan. Every mistake is found here, before any job has started.
+import json { Node }
+import scan
+import ./matrix { Axis, Choice, Combination, Matrix, Pattern }
+import ./plan { Job, Plan, Template }
+
+// A mistake in the file, and where it is, as in "templates.test.exclude[0].os".
+pub data Mistake { place: Text, message: Text }
+
+pub Mistake is Shown {
+  fn text(self) -> Text {
+    if @place.is_empty() { @message } else { "{@place}: {@message}" }
+  }
+}
+
+const template_fields: List<Str> = ["run", "matrix", "include", "exclude"]
+
+pub fn parse(source: [u8]) -> Plan fails Mistake {
+  read_plan(json.parse(source).root()) catch json.Error(e) {
+    fail Mistake { place: place_of(e, source), message: "{e.reason}" }
+  }
+}
+
+fn place_of(error: json.Error, source: [u8]) -> Text {
+  offset = error.offset else return error.path
+  position = scan.position(source.utf8_lossy(), offset)
+  "line {position.line}, column {position.column}"
+}
+
+fn mistake(node: Node, message: Str) -> Mistake { Mistake { place: node.error("").path, message } }
+
+fn read_plan(root: Node) -> Plan {
+  root.deny_unknown_names(["templates"])
+  members = root.at("templates").entries().list()
+  if members.is_empty() { fail mistake(root.at("templates"), "can't be empty") }
+  Plan { templates: members.map(member => read_template(member.name, member.value)) }
+}
+
+fn read_template(name: Str, node: Node) -> Template {
+  if not plan.is_name(name) {
+    fail mistake(node, "a name can only have letters, digits, _ and -")
+  }
+
+  node.deny_unknown_names(template_fields)
+  command = node.at("run").text(min: 1)
+  if command.has(0) { fail mistake(node.at("run"), "can't have a NUL character") }
+
+  matrix = read_matrix(node)
+  Template {
+    name,
+    command,
+    axis_names: matrix.axes.map(axis => axis.name),
+    jobs: matrix.expand().map(values => Job { values }),
+  }
+}
+
+// Returns the items of a list that may be left out.
+fn optional_items(node: Node) -> List<Node> {
+  if node.has_value() { node.items().list() } else { [] }
+}
+
+fn read_matrix(template: Node) -> Matrix {
+  inclusions = optional_items(template.at("include"))
+  var matrix = Matrix {}
+  if template.at("matrix").has_value() {
+    matrix.axes = template.at("matrix").entries().map(member => Axis {
+      name: axis_name(member),
+      values: member.value.items().map(item => read_value(item)),
+    })
+  } else if inclusions.first() is some(first) {
+    // The inclusions are all the combinations, so the first of them names the axes.
+    matrix.axes = first.entries().map(member => Axis { name: axis_name(member), values: [] })
+  }
+
+  matrix.inclusions = inclusions.map(item => read_combination(item, matrix.axes))
+  matrix.exclusions = optional_items(template.at("exclude")).map(item => read_pattern(item, matrix))
+  matrix
+}
+
+// Each axis becomes a variable, whose name is in capitals, so two mustn't differ only by case.
+const axis_letters = ascii_set_where(c => c is 'a'..='z' | '0'..='9' | '_')
+
+fn axis_name(member: json.Member) -> Text {
+  if member.name.is_empty() or not member.name.bytes.all(byte => axis_letters.has(byte)) {
+    fail mistake(member.value, "a setting's name can only have a to z, digits and _")
+  }
+
+  member.name
+}
+
+// A number is kept as it's written, so that version 3.10 doesn't turn into 3.1.
+fn read_value(node: Node) -> Text {
+  value: Text = match node.value() {
+    :text(text) | :number(text) => text
+    :bool(flag) => "{flag}"
+    :missing => fail mistake(node, "is needed")
+    :null | :list(_) | :object(_) | :raw =>
+      fail mistake(node, "must be text, a number or a Boolean")
+  }
+
+  if value.char_list().any(c => c.is_unsafe_to_print()) {
+    fail mistake(node, "can't have a control character")
+  }
+
+  value
+}
+
+fn read_combination(node: Node, axes: [Axis]) -> Combination {
+  node.deny_unknown_names(axes.map(axis => axis.name[..]))
+  axes.map(axis => read_value(node.at(axis.name)))
+}
+
+// A value that the matrix doesn't have is refused, since a misspelled one would match nothing.
+fn read_pattern(node: Node, matrix: Matrix) -> Pattern {
+  node.deny_unknown_names(matrix.axes.map(axis => axis.name[..]))
+  var choices = List<Choice>()
+  for position, axis in matrix.axes {
+    given = node.get(axis.name) else continue
+    value = read_value(given)
+    if not (axis.values.has(value) or matrix.inclusions.any(values => values[position] == value)) {
+      fail mistake(given, "no combination has the value {json.quote(value)}")
+    }
+
+    choices.push(Choice { axis: position, value })
+  }
+
+  if choices.is_empty() { fail mistake(node, "must name at least one setting") }
+  Pattern { choices }
+}

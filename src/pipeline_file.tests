@@ -1,0 +1,66 @@
+// Reads a pipeline whose one template, t, has these fields besides its command.
+fn template_with(fields: Str) -> Template {
+  parse(`{"templates": {"t": {"run": "true", ` + fields + "}}}").templates[0]
+}
+
+fn labels(fields: Str) -> Text {
+  template = template_with(fields)
+  template.jobs.map(job => template.label(job)).join("; ")
+}
+
+fn refusal(source: Str) -> Text {
+  _ = parse(source) catch e { return "{e}" }
+  "accepted"
+}
+
+fn field_refusal(fields: Str) -> Text {
+  _ = template_with(fields) catch e { return "{e}".trim_prefix("templates.t.") }
+  "accepted"
+}
+
+test "values are kept as they're written" {
+  expect labels(`"matrix": {"v": [3.10, "x y", true]}`) == "t (v=3.10); t (v=x y); t (v=true)"
+}
+
+test "inclusions and exclusions name their settings in any order" {
+  expect labels(
+    `"matrix": {"os": ["a", "b"], "v": [1, 2]}, "include": [{"v": 3, "os": "c"}], `
+      + `"exclude": [{"v": "1", "os": "b"}, {"v": 2}]`
+  ) == "t (os=a, v=1); t (os=c, v=3)"
+}
+
+test "inclusions need no matrix" {
+  expect labels(`"include": [{"os": "a"}, {"os": "b"}]`) == "t (os=a); t (os=b)"
+}
+
+test "a file that isn't a pipeline is refused" {
+  expect refusal(`{`) == "line 1, column 2: must be JSON, but ends too soon"
+  expect refusal(`{}`) == "templates: is needed"
+  expect refusal(`{"templates": {}}`) == "templates: can't be empty"
+  expect refusal(`{"templates": {"t": {}}}`) == "templates.t.run: is needed"
+  expect refusal(`{"templates": {"t": {"run": "a\u0000"}}}`)
+    == "templates.t.run: can't have a NUL character"
+  expect refusal(`{"templates": {"t": {"run": "a"}, "t": {"run": "b"}}}`)
+    == "has a duplicate key in an object"
+  expect refusal(`{"templates": {"a b": {"run": "a"}}}`)
+    == "templates.a b: a name can only have letters, digits, _ and -"
+  expect field_refusal(`"exlude": []`) == "exlude: isn't allowed here. Did you mean exclude?"
+}
+
+test "a mistake in a matrix is refused" {
+  expect field_refusal(`"matrix": {"OS": ["a"]}`)
+    == "matrix.OS: a setting's name can only have a to z, digits and _"
+  expect field_refusal(`"matrix": {"os": [null]}`)
+    == "matrix.os[0]: must be text, a number or a Boolean"
+  expect field_refusal(`"matrix": {"os": ["a\n"]}`)
+    == "matrix.os[0]: can't have a control character"
+
+  os = `"matrix": {"os": ["linux"]}, `
+  expect field_refusal(os + `"include": [{}]`) == "include[0].os: is needed"
+  expect field_refusal(os + `"include": [{"os": "a", "cpu": "b"}]`)
+    == "include[0].cpu: isn't allowed here"
+  expect field_refusal(os + `"exclude": [{"cpu": "b"}]`) == "exclude[0].cpu: isn't allowed here"
+  expect field_refusal(os + `"exclude": [{}]`) == "exclude[0]: must name at least one setting"
+  expect field_refusal(os + `"exclude": [{"os": "linus"}]`)
+    == `exclude[0].os: no combination has the value "linus"`
+}

@@ -1,0 +1,29 @@
+// What a pipeline asks for, once its file has been read and its matrices expanded.
+import ./matrix { Combination }
+
+pub data Plan { templates: List<Template> }
+
+pub data Template {
+  name: Text,
+  command: Text,
+  axis_names: List<Text> = [],
+  jobs: List<Job> = [Job {}],
+}
+
+pub data Job { values: Combination = [] }
+
+// Returns the job's settings, as in ["os=linux", "python=3.12"].
+pub fn Template.settings(self, job: Job) -> List<Text> {
+  List.filled_by(@axis_names.size, axis => "{@axis_names[axis]}={job.values[axis]}")
+}
+
+// Returns the name that the job is shown by, as in "test (os=linux, python=3.12)".
+pub fn Template.label(self, job: Job) -> Text {
+  if @axis_names.is_empty() { @name } else { "{@name} ({@settings(job).join(", ")})" }
+}
+
+pub const name_letters = ascii_set_where(c => c.is_letter() or c.is_digit() or c is '_' | '-')
+
+pub fn is_name(text: Str) -> Bool {
+  not text.is_empty() and text.bytes.all(byte => name_letters.has(byte))
+}
