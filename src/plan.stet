@@ -8,7 +8,13 @@ pub data Template {
   command: Text,
   axis_names: List<Text> = [],
   jobs: List<Job> = [Job {}],
+  // The positions in the plan of the templates that have to settle first.
+  prerequisites: List<Size> = [],
+  when: When = :success,
 }
+
+// What has to have become of a template's prerequisites for its jobs to run.
+pub type When = success | failure | always
 
 pub data Job { values: Combination = [] }
 

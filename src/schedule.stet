@@ -1,0 +1,64 @@
+// Decides which job starts when. It runs nothing itself: it's told how each job ended.
+import ./plan { Plan, When }
+import ./stage { Ending, Stage }
+
+// A job, by the positions of its template in the plan and of its combination in the template.
+pub data JobId { stage: Size, job: Size }
+
+pub type Verdict = passed | failed
+
+pub type Schedule {
+  pub readonly stages: List<Stage>,
+  // For each open stage, whether a job that it depends on failed, however far back.
+  follows_failure: List<Bool>,
+}
+
+pub fn Schedule.new(plan: Plan) -> Schedule {
+  stages = plan.templates.map(template => Stage.new(template))
+  Schedule { follows_failure: List.filled(stages.size, false), stages }
+}
+
+// Marks a job that may start now as running, and returns it.
+pub fn Schedule.start_next(edit self) -> JobId? {
+  // A stage that skips all of its jobs settles at once, which can make others ready.
+  while @stages.find_where(stage => @is_ready(stage)) is some(ready) { @open(ready) }
+
+  for position in 0..@stages.size {
+    if @stages[position].start_next() is some(job) { return JobId { stage: position, job } }
+  }
+
+  none
+}
+
+pub fn Schedule.finish(edit self, id: JobId, ending: Ending) {
+  @stages[id.stage].finish(id.job, ending)
+}
+
+pub fn Schedule.is_over(self) -> Bool { @stages.all(stage => stage.is_settled()) }
+
+pub fn Schedule.verdict(self) -> Verdict {
+  require @is_over()
+
+  if @stages.any(stage => stage.has_failure()) { :failed } else { :passed }
+}
+
+fn Schedule.is_ready(self, stage: Stage) -> Bool {
+  not stage.is_open and stage.template.prerequisites.all(needed => @stages[needed].is_settled())
+}
+
+fn Schedule.open(edit self, position: Size) {
+  template = @stages[position].template
+  follows_failure =
+    template.prerequisites.any(needed => @follows_failure[needed] or @stages[needed].has_failure())
+  all_passed = template.prerequisites.all(needed => @stages[needed].result() is :passed)
+  should_run = List.filled(template.jobs.size, is_due(template.when, all_passed, follows_failure))
+  @follows_failure[position] = follows_failure
+  @stages[position].open(should_run)
+}
+
+table is_due(when: When, all_passed: Bool, follows_failure: Bool) -> Bool {
+  :success | true | false => true
+  :failure | _    | true  => true
+  :always  | _    | _     => true
+  _        | _    | _     => false
+}

@@ -1,0 +1,50 @@
+import ./plan { Template }
+
+fn template(name: Str, prerequisites: List<Size> = [], when: When = :success) -> Template {
+  Template { name, command: "true", prerequisites, when }
+}
+
+// Runs the jobs one at a time, and returns their states. A job fails if its name begins with "bad".
+fn outcomes(templates: List<Template>) -> Text {
+  var schedule = Schedule.new(Plan { templates })
+  while schedule.start_next() is some(id) {
+    is_bad = templates[id.stage].name.starts_with("bad")
+    schedule.finish(id, if is_bad { :failed } else { :succeeded })
+  }
+
+  states = schedule.stages.flat_map(stage => stage.states.map(state => copy state.name))
+  "{states.join(" ")}: {schedule.verdict().name}"
+}
+
+test "a job waits for all of its prerequisites, wherever they are in the file" {
+  var schedule =
+    Schedule.new(Plan { templates: [template("last", [1, 2]), template("a"), template("b")] })
+  a = JobId { stage: 1, job: 0 }
+  b = JobId { stage: 2, job: 0 }
+  expect schedule.start_next() == a
+  expect schedule.start_next() == b
+  schedule.finish(b, :succeeded)
+  expect schedule.start_next() is none
+  schedule.finish(a, :succeeded)
+  expect schedule.start_next() == JobId { stage: 0, job: 0 }
+}
+
+test "a job runs after success, after failure or always" {
+  followers = [template("s", [0]), template("f", [0], :failure), template("a", [0], :always)]
+  expect outcomes([template("good")] + followers) == "passed passed skipped passed: passed"
+  expect outcomes([template("bad")] + followers) == "failed skipped passed passed: failed"
+}
+
+test "a failure is remembered past a job that was skipped, or that passed" {
+  expect outcomes([template("bad"), template("a", [0]), template("alert", [1], :failure)])
+    == "failed skipped passed: failed"
+  expect outcomes([template("bad"), template("report", [0], :always), template("deploy", [1])])
+    == "failed passed skipped: failed"
+}
+
+test "a template with no jobs counts as skipped, and passes a failure on" {
+  empty = Template { ..template("empty", [0]), jobs: [] }
+  expect outcomes([template("good"), empty, template("deploy", [1])]) == "passed skipped: passed"
+  expect outcomes([template("bad"), empty, template("alert", [1], :failure)])
+    == "failed passed: failed"
+}

@@ -1,0 +1,78 @@
+// The progress of one template's jobs, which are each other's siblings.
+import ./plan { Template }
+
+pub table State | is_settled: Bool {
+  waiting       | false  // for its prerequisites
+  queued        | false  // for a free slot
+  running       | false
+  passed        | true
+  failed        | true
+  skipped       | true
+}
+
+// How a job's command ended.
+pub type Ending = succeeded | failed
+
+// How a whole template went, as the templates that need it see it.
+pub type Result = passed | failed | skipped
+
+pub type Stage {
+  pub readonly template: Template,
+  // One for each of the template's jobs.
+  pub readonly states: List<State>,
+  // Whether it has been decided which of the jobs are to run.
+  pub readonly is_open: Bool = false,
+  unsettled: Size,
+  // No job before this position is queued.
+  next: Size = 0,
+}
+
+pub fn Stage.new(take template: Template) -> Stage {
+  count = template.jobs.size
+  Stage { template, states: List.filled(count, State.waiting), unsettled: count }
+}
+
+// A template with no jobs has to be opened too, so that it doesn't settle before its prerequisites.
+pub fn Stage.is_settled(self) -> Bool { @is_open and @unsettled == 0 }
+
+pub fn Stage.has_failure(self) -> Bool { @states.has(:failed) }
+
+pub fn Stage.result(self) -> Result {
+  if @has_failure() { return :failed }
+  if @states.all(state => state is :skipped) { :skipped } else { :passed }
+}
+
+// Queues the jobs that should run, and skips the others.
+pub fn Stage.open(edit self, should_run: [Bool]) {
+  require not @is_open and should_run.size == @states.size
+
+  @states = should_run.map(runs => if runs { State.queued } else { State.skipped })
+  @is_open = true
+  @unsettled = @states.count(state => not state.is_settled)
+}
+
+// Marks the first queued job as running, and returns its position.
+pub fn Stage.start_next(edit self) -> Size? {
+  if not @is_open { return none }
+  while @next < @states.size {
+    job = @next
+    @next += 1
+    if @states[job] is :queued {
+      @states[job] = :running
+      return job
+    }
+  }
+
+  none
+}
+
+pub fn Stage.finish(edit self, job: Size, ending: Ending) {
+  require job < @states.size and @states[job] is :running
+
+  @states[job] = match ending {
+    :succeeded => :passed
+    :failed => :failed
+  }
+
+  @unsettled -= 1
+}
