@@ -1,8 +1,9 @@
 // Reads a pipeline's JSON into a Plan. Every mistake is found here, before any job has started.
+import graph { Graph }
 import json { Node }
 import scan
 import ./matrix { Axis, Choice, Combination, Matrix, Pattern }
-import ./plan { Job, Plan, Template }
+import ./plan { Job, Plan, Template, When }
 
 // A mistake in the file, and where it is, as in "templates.test.exclude[0].os".
 pub data Mistake { place: Text, message: Text }
@@ -13,7 +14,10 @@ pub Mistake is Shown {
   }
 }
 
-const template_fields: List<Str> = ["run", "matrix", "include", "exclude"]
+const template_fields: List<Str> = ["run", "matrix", "include", "exclude", "needs", "when"]
+
+// The position of each template in the file, by its name.
+type Positions = Map<Text, Size>
 
 pub fn parse(source: [u8]) -> Plan fails Mistake {
   read_plan(json.parse(source).root()) catch json.Error(e) {
@@ -33,10 +37,29 @@ fn read_plan(root: Node) -> Plan {
   root.deny_unknown_names(["templates"])
   members = root.at("templates").entries().list()
   if members.is_empty() { fail mistake(root.at("templates"), "can't be empty") }
-  Plan { templates: members.map(member => read_template(member.name, member.value)) }
+  var positions = Positions()
+  for position, member in members { positions[member.name] = position }
+
+  templates = members.map(member => read_template(member.name, member.value, positions))
+  refuse_cycles(templates)
+  Plan { templates }
 }
 
-fn read_template(name: Str, node: Node) -> Template {
+fn refuse_cycles(templates: [Template]) {
+  needs = Graph.of(templates, (edit edges, template) => {
+    for needed in template.prerequisites { edges.add(needed) }
+  })
+
+  _ = needs.reverse_toposort() catch cycle {
+    names = cycle.nodes.map(position => templates[position].name)
+    fail Mistake {
+      place: "templates.{names[0]}",
+      message: "waits for itself: {names.join(" -> ")} -> {names[0]}",
+    }
+  }
+}
+
+fn read_template(name: Str, node: Node, positions: Positions) -> Template {
   if not plan.is_name(name) {
     fail mistake(node, "a name can only have letters, digits, _ and -")
   }
@@ -51,7 +74,19 @@ fn read_template(name: Str, node: Node) -> Template {
     command,
     axis_names: matrix.axes.map(axis => axis.name),
     jobs: matrix.expand().map(values => Job { values }),
+    prerequisites: optional_items(node.at("needs")).map(item => read_need(item, positions)),
+    when: read_when(node.at("when")) else :success,
   }
+}
+
+fn read_need(node: Node, positions: Positions) -> Size {
+  name = node.text()
+  positions.get(name) else fail mistake(node, "there's no template named {json.quote(name)}")
+}
+
+fn read_when(node: Node) -> When? {
+  word = try node.opt_text()
+  When.from_name(word) else fail mistake(node, "must be success, failure or always")
 }
 
 // Returns the items of a list that may be left out.

@@ -64,3 +64,20 @@ test "a mistake in a matrix is refused" {
   expect field_refusal(os + `"exclude": [{"os": "linus"}]`)
     == `exclude[0].os: no combination has the value "linus"`
 }
+
+test "a template may need one that comes later in the file" {
+  source =
+    `{"templates": {"a": {"run": "a", "needs": ["b"], "when": "failure"}, "b": {"run": "b"}}}`
+  templates = parse(source).templates
+  expect templates[0].prerequisites == [1] and templates[0].when == :failure
+  expect templates[1].prerequisites.is_empty() and templates[1].when == :success
+}
+
+test "prerequisites that could never settle are refused" {
+  expect field_refusal(`"needs": ["x"]`) == `needs[0]: there's no template named "x"`
+  expect field_refusal(`"needs": ["t"]`) == "templates.t: waits for itself: t -> t"
+  expect refusal(
+    `{"templates": {"a": {"run": "a", "needs": ["b"]}, "b": {"run": "b", "needs": ["a"]}}}`
+  ) == "templates.a: waits for itself: a -> b -> a"
+  expect field_refusal(`"when": "never"`) == "when: must be success, failure or always"
+}
