@@ -1,15 +1,24 @@
-// matrix PIPELINE
+// matrix [--jobs N] [--list] PIPELINE
 import cli
 import io
 import system
+import unix
 import ./pipeline_file
 import ./plan { Plan }
+import ./runner
 
-// Lists the jobs of a pipeline.
-data Options { pipeline: cli.File }
+type JobCount = Int where it >= 1
 
-Options is cli.Cli { pipeline as "PIPELINE" }
+// Runs a pipeline's jobs on each combination of their settings.
+data Options {
+  pipeline: cli.File,
+  jobs: JobCount?,  // run at most N jobs at once (default: one for each CPU)
+  list: Bool,       // print the jobs, and run nothing
+}
 
+Options is cli.Cli { pipeline as "PIPELINE", jobs as "-j --jobs N" }
+
+const exit_failed: u8 = 1
 const exit_bad_pipeline: u8 = 2
 const exit_lost_output: u8 = 3
 
@@ -42,5 +51,8 @@ fn main() -> u8 {
   }
 
   plan = pipeline_file.parse(source) catch e { return report_error(exit_bad_pipeline, "{e}") }
-  print_and_exit(job_list(plan), 0)
+  if options.list { return print_and_exit(job_list(plan), 0) }
+
+  verdict = runner.run(plan, options.jobs else Process.cpu_count()).verdict()
+  print_and_exit("Verdict: {verdict.name}\n", if verdict is :passed { 0 } else { exit_failed })
 }

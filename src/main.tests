@@ -1,23 +1,94 @@
 // These tests run the real main on a simulated machine.
+import exec { Script }
 import server/scenarios { CommandResult, run_command }
 
-// Runs a scene on a machine whose file p.json has these templates.
+with scenarios
+
+// Says what the shell does when it's given this command.
+fn script(command: Str, plays: Script) { Exec.register("sh", plays, [command]) }
+
+// Runs a scene on a machine whose file p.json has these templates. The commands "pass" and "fail"
+// take a second, and "slow" takes a minute.
 fn with_pipeline(templates: Str, scene: fn()) {
   source = `{"templates": {` + templates + "}}"
-  scenarios.run(main, autostart: false, files: [("p.json", source.bytes)], scene)
-}
-
-test "the jobs are listed" with scenarios {
-  with_pipeline(`"lint": {"run": "a"}, "test": {"run": "b", "matrix": {"os": ["x", "y"]}}`, () => {
-    expect run_command("p.json") == CommandResult { stdout: "lint\ntest (os=x)\ntest (os=y)\n" }
+  scenarios.run(main, autostart: false, files: [("p.json", source.bytes)], () => {
+    script("pass", Script { steps: [:sleep(1s)] })
+    script("fail", Script { steps: [:sleep(1s)], code: 7 })
+    script("slow", Script { steps: [:sleep(1m)] })
+    scene()
   })
 }
 
-test "a missing or mistaken pipeline exits with 2" with scenarios {
+test "the jobs are listed" {
+  with_pipeline(`"lint": {"run": "a"}, "test": {"run": "b", "matrix": {"os": ["x", "y"]}}`, () => {
+    expect run_command("--list p.json")
+      == CommandResult { stdout: "lint\ntest (os=x)\ntest (os=y)\n" }
+    expect Exec.calls.is_empty()
+  })
+}
+
+test "a missing or mistaken pipeline exits with 2" {
   with_pipeline(`"lint": {}`, () => {
     expect run_command("x")
       == CommandResult { exit_code: 2, stderr: "matrix: \"x\": no such file or folder\n" }
     expect run_command("p.json")
       == CommandResult { exit_code: 2, stderr: "matrix: templates.lint.run: is needed\n" }
+  })
+}
+
+// Returns the variables that each command was given, in the order that they started.
+fn variables() -> List<Text> {
+  Exec.start_settings.map(start => start.env.map(each => "{each.name}={each.value}").join(" "))
+}
+
+test "each job gets its settings as variables" {
+  with_pipeline(`"t": {"run": "pass", "matrix": {"os": ["x", "$(y)"], "c_std": [11]}}`, () => {
+    expect run_command("p.json").exit_code == 0
+    expect variables() == ["MATRIX_OS=x MATRIX_C_STD=11", "MATRIX_OS=$(y) MATRIX_C_STD=11"]
+    expect Exec.calls.all(words => words == ["sh", "-e", "-c", "--", "pass"])
+  })
+}
+
+test "jobs run together, up to the limit" {
+  with_pipeline(`"t": {"run": "slow", "matrix": {"n": [1, 2, 3, 4, 5]}}`, () => {
+    (jobs, minutes) = each((1, 5), (2, 3), (5, 1))
+    began = Clock.monotonic()
+    expect run_command("--jobs {jobs} p.json").exit_code == 0
+    expect (Clock.monotonic() - began).seconds() / 60 == minutes
+  })
+}
+
+test "a job starts as soon as its own prerequisites have finished" {
+  templates = `"a": {"run": "slow"}, "b": {"run": "pass"}, "c": {"run": "fail", "needs": ["b"]}`
+  with_pipeline(templates, () => {
+    result = run_command("-j 9 p.json")
+    expect result.exit_code == 1 and result.stdout.ends_with("Verdict: failed\n")
+    expect result.stderr.lines() == [
+      "[a] started",
+      "[b] started",
+      "[b] passed",
+      "[c] started",
+      "[c] failed: exit code 7",
+      "[a] passed",
+    ]
+  })
+}
+
+test "the lines of jobs that print at the same time stay whole" {
+  with_pipeline(`"a": {"run": "halves"}, "b": {"run": "warns"}`, () => {
+    script("halves", Script { steps: [:stdout("one "), :sleep(2s), :stdout("line\nno end")] })
+    script("warns", Script { steps: [:sleep(1s), :stderr("careful\n")] })
+    expect run_command("-j 2 p.json").stderr.lines().filter(line => line.contains("|"))
+      == ["[b] | careful", "[a] | one line", "[a] | no end"]
+  })
+}
+
+test "a job fails if it takes too long, or can't be started" {
+  with_pipeline(`"a": {"run": "slow", "timeout_seconds": 5}, "b": {"run": "broken"}`, () => {
+    script("broken", Script { runnable: false })
+    result = run_command("p.json")
+    expect result.exit_code == 1
+    expect result.stderr.contains("[a] failed: took too long")
+    expect result.stderr.contains("[b] failed: sh can't be run")
   })
 }

@@ -14,7 +14,9 @@ pub Mistake is Shown {
   }
 }
 
-const template_fields: List<Str> = ["run", "matrix", "include", "exclude", "needs", "when"]
+const template_fields: List<Str> = [
+  "run", "matrix", "include", "exclude", "needs", "when", "timeout_seconds",
+]
 
 // The position of each template in the file, by its name.
 type Positions = Map<Text, Size>
@@ -76,6 +78,8 @@ fn read_template(name: Str, node: Node, positions: Positions) -> Template {
     jobs: matrix.expand().map(values => Job { values }),
     prerequisites: optional_items(node.at("needs")).map(item => read_need(item, positions)),
     when: read_when(node.at("when")) else :success,
+    timeout: node.at("timeout_seconds").opt_int(min: 1).map(n => Duration.from_seconds(n))
+      else forever,
   }
 }
 

@@ -11,6 +11,8 @@ pub data Template {
   // The positions in the plan of the templates that have to settle first.
   prerequisites: List<Size> = [],
   when: When = :success,
+  // How long each job may run.
+  timeout: Duration = forever,
 }
 
 // What has to have become of a template's prerequisites for its jobs to run.

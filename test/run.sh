@@ -19,8 +19,24 @@ expect_text() {
 }
 
 echo '{"templates": {"test": {"run": "true", "matrix": {"os": ["a", "b"]}}}}' > list.json
-expect_exit 0 "$PROGRAM" list.json
+expect_exit 0 "$PROGRAM" --list list.json
 expect_text out 'test (os=b)'
+
+# Each job waits for the other's file, so they only pass if they really run together.
+cat > together.json <<'END'
+{"templates": {"meet": {
+  "matrix": {"side": ["left", "right"]},
+  "timeout_seconds": 30,
+  "run": "touch $MATRIX_SIDE; until [ -e left ] && [ -e right ]; do sleep 0.05; done; echo met"
+}}}
+END
+expect_exit 0 "$PROGRAM" --jobs 2 together.json
+expect_text err '[meet (side=right)] | met'
+
+# The first line that fails ends the job.
+echo '{"templates": {"stop": {"run": "false; touch reached"}}}' > stop.json
+expect_exit 1 "$PROGRAM" stop.json
+[ ! -e reached ]
 
 expect_exit 2 "$PROGRAM" missing
 expect_text err 'no such file or folder'

@@ -1,0 +1,121 @@
+// The event loop. It starts the jobs that the schedule hands it, and tells it how they ended.
+import children { Children }
+import exec
+import io
+import streams { LineReader }
+import system
+import ./plan { Plan }
+import ./schedule { JobId, Schedule }
+import ./shell
+
+// How long a command has between SIGTERM and SIGKILL.
+const grace = 5s
+
+// A job whose command has been started, and hasn't ended.
+type ActiveJob { label: Text, output: LineReader, error: LineReader }
+
+type Runner {
+  schedule: Schedule,
+  max_running: Int,
+  commands: Children<JobId>,
+  active: Map<JobId, ActiveJob> = Map(),
+}
+
+// Runs the plan until every job has settled.
+pub fn run(plan: Plan, max_running: Int) -> Schedule {
+  // The commands get no input, so they need no room to queue it.
+  var runner = Runner {
+    schedule: Schedule.new(plan),
+    max_running,
+    commands: Children<JobId>.new(0),
+  }
+
+  loop {
+    runner.start_jobs()
+    if runner.active.is_empty() { return take runner.schedule }
+    runner.commands.wait()
+    while runner.commands.next() is some(event) { runner.handle(event) }
+  }
+}
+
+fn Runner.start_jobs(edit self) {
+  while @active.size < @max_running and @schedule.start_next() is some(id) { @start(id) }
+}
+
+fn Runner.start(edit self, id: JobId) {
+  template = @schedule.stages[id.stage].template
+  job = template.jobs[id.job]
+  label = template.label(job)
+  io.print_error("[{label}] started")
+  if not @commands.add(id, shell.start(template, job), template.timeout, exec.StopOptions {
+    grace,
+  }) {
+    panic("the schedule never starts a job twice")
+  }
+
+  @active[id] = ActiveJob {
+    label,
+    output: LineReader.new(system.no_limit),
+    error: LineReader.new(system.no_limit),
+  }
+}
+
+fn Runner.handle(edit self, take event: children.Event<JobId>) {
+  match take event {
+    :output(id, bytes) => @active[id].read_output(bytes, has_ended: false)
+    :error(id, bytes) => @active[id].read_error(bytes, has_ended: false)
+    :exited(id, result) => @finish(id, result.status)
+    :writable(_) => panic("no command is sent input")
+  }
+}
+
+fn Runner.finish(edit self, id: JobId, status: exec.ExitStatus) {
+  var job = @active.swap_remove(id) else panic("only an active job ends")
+  job.read_output([], has_ended: true)
+  job.read_error([], has_ended: true)
+
+  problem = problem_with(status)
+  @schedule.finish(id, if problem is none { :succeeded } else { :failed })
+  state = @schedule.stages[id.stage].states[id.job]
+  detail = problem.map(text => ": {text}") else ""
+  io.print_error("[{job.label}] {state.name}{detail}")
+}
+
+// Returns none if the command succeeded.
+fn problem_with(status: exec.ExitStatus) -> Text? {
+  match status {
+    :exited(0) => none
+    :exited(code) => "exit code {code}"
+    :killed(signal) => "killed by signal {signal}"
+    :timed_out => "took too long"
+    :canceled => "stopped"
+    :needs_terminal => "needed the terminal"
+    :not_runnable => "sh can't be run"
+    :failed(cause) => "couldn't run sh: {cause}"
+    :too_large => panic("a command's output has no limit")
+  }
+}
+
+fn ActiveJob.read_output(edit self, take bytes: List<u8>, has_ended: Bool) {
+  for line in complete_lines(edit @output, bytes, has_ended) { @show(line) }
+}
+
+fn ActiveJob.read_error(edit self, take bytes: List<u8>, has_ended: Bool) {
+  for line in complete_lines(edit @error, bytes, has_ended) { @show(line) }
+}
+
+// Whole lines are shown, so that those of jobs that run together don't get mixed up.
+fn ActiveJob.show(self, line: [u8]) { io.print_error("[{@label}] | {line.utf8_lossy()}") }
+
+fn complete_lines(
+  edit reader: LineReader,
+  take bytes: List<u8>,
+  has_ended: Bool,
+) -> List<List<u8>> {
+  var lines = List<List<u8>>()
+  while reader.next_from_buffer(edit bytes, has_ended) catch _ { panic("a line has no limit") } {
+    lines.push(reader.line())
+  }
+
+  lines
+}

@@ -1,0 +1,22 @@
+// Starts a job's command. This is the only module that starts programs.
+import exec
+import system
+import ./plan { Job, Template }
+
+// Values reach the command only as variables, so the shell never reads one as code.
+pub fn start(template: Template, job: Job) -> exec.StartResult {
+  var env = List<exec.Variable>()
+  for axis, name in template.axis_names {
+    env.push(variable("MATRIX_{name.upper_ascii()}", job.values[axis]))
+  }
+
+  // In a tree, all that the command started ends with it, and the terminal's Ctrl-C doesn't reach
+  // it.
+  options = exec.Start { output: :pipe, error: :pipe, env, group: :tree(0s) }
+  exec.start(exec.any_program("sh", ["-e", "-c", "--", template.command]), options)
+}
+
+// The pipeline's author chooses the names, and may already run any command.
+fn variable(name: Str, value: Str) -> exec.Variable {
+  exec.Variable { name: system.any_setting(name), value }
+}
