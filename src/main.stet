@@ -4,7 +4,7 @@ import io
 import system
 import unix
 import ./pipeline_file
-import ./plan { Plan }
+import ./report
 import ./runner
 
 type JobCount = Int where it >= 1
@@ -35,15 +35,6 @@ fn print_and_exit(text: Str, exit_code: u8) -> u8 {
   exit_code
 }
 
-fn job_list(plan: Plan) -> Text {
-  var text = ""
-  for template in plan.templates {
-    for job in template.jobs { text.add("{template.label(job)}\n") }
-  }
-
-  text
-}
-
 fn main() -> u8 {
   options = cli.read<Options>("matrix") catch e { return cli.report(e) }
   source = io.read(options.pipeline.path()) catch e {
@@ -51,8 +42,9 @@ fn main() -> u8 {
   }
 
   plan = pipeline_file.parse(source) catch e { return report_error(exit_bad_pipeline, "{e}") }
-  if options.list { return print_and_exit(job_list(plan), 0) }
+  if options.list { return print_and_exit(report.job_list(plan), 0) }
 
-  verdict = runner.run(plan, options.jobs else Process.cpu_count()).verdict()
-  print_and_exit("Verdict: {verdict.name}\n", if verdict is :passed { 0 } else { exit_failed })
+  finished = runner.run(plan, options.jobs else Process.cpu_count())
+  exit_code = if finished.schedule.verdict() is :passed { 0 } else { exit_failed }
+  print_and_exit(report.outcomes(finished.schedule, finished.problems), exit_code)
 }

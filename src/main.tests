@@ -62,7 +62,8 @@ test "a job starts as soon as its own prerequisites have finished" {
   templates = `"a": {"run": "slow"}, "b": {"run": "pass"}, "c": {"run": "fail", "needs": ["b"]}`
   with_pipeline(templates, () => {
     result = run_command("-j 9 p.json")
-    expect result.exit_code == 1 and result.stdout.ends_with("Verdict: failed\n")
+    expect result.exit_code == 1
+      and result.stdout.ends_with("Verdict: failed (2 passed, 1 failed)\n")
     expect result.stderr.lines() == [
       "[a] started",
       "[b] started",
@@ -90,5 +91,37 @@ test "a job fails if it takes too long, or can't be started" {
     expect result.exit_code == 1
     expect result.stderr.contains("[a] failed: took too long")
     expect result.stderr.contains("[b] failed: sh can't be run")
+  })
+}
+
+test "the outcomes are printed as grids" {
+  templates = [
+    `"lint": {"run": "pass"}`,
+    `"unused": {"run": "pass", "matrix": {"os": []}}`,
+    `"package": {"run": "fail", "needs": ["test"]}`,
+    `"test": {"run": "pass", "matrix": {"os": ["linux", "mac"], "cc": ["gcc"], "v": [1, 2]}, `
+      + `"exclude": [{"os": "linux", "v": 1}], "include": [{"os": "bsd", "cc": "cc", "v": 1}]}`,
+    `"publish": {"run": "pass", "needs": ["package"], "matrix": {"to": ["pypi", "mirror"]}}`,
+  ]
+
+  with_pipeline(templates.join(", "), () => {
+    expect run_command("p.json").stdout == """
+      lint     passed
+      unused   no jobs
+      package  FAILED
+
+      test               v=1     v=2
+        os=linux cc=gcc  -       passed
+        os=mac cc=gcc    passed  passed
+        os=bsd cc=cc     passed  -
+
+      publish
+        to=pypi    skipped
+        to=mirror  skipped
+
+      FAILED package: exit code 7
+      Verdict: failed (5 passed, 1 failed, 2 skipped)
+
+      """
   })
 }

@@ -30,6 +30,14 @@ pub fn Matrix.expand(self) -> List<Combination> {
   candidates.filter(combination => not @exclusions.any(pattern => pattern.matches(combination)))
 }
 
+// Returns the axes with each value once, and with the values that the inclusions add.
+pub fn Matrix.all_axes(self) -> List<Axis> {
+  List.filled_by(@axes.size, position => {
+    included = @inclusions.map(combination => combination[position])
+    Axis { name: @axes[position].name, values: Set.of(@axes[position].values + included).keys() }
+  })
+}
+
 // With no axes there's one combination, the empty one, so a plain template becomes one job.
 fn product(axes: [Axis]) -> List<Combination> {
   var combinations: List<Combination> = [[]]

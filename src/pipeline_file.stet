@@ -74,7 +74,7 @@ fn read_template(name: Str, node: Node, positions: Positions) -> Template {
   Template {
     name,
     command,
-    axis_names: matrix.axes.map(axis => axis.name),
+    axes: matrix.all_axes(),
     jobs: matrix.expand().map(values => Job { values }),
     prerequisites: optional_items(node.at("needs")).map(item => read_need(item, positions)),
     when: read_when(node.at("when")) else :success,
@@ -112,7 +112,8 @@ fn read_matrix(template: Node) -> Matrix {
   }
 
   matrix.inclusions = inclusions.map(item => read_combination(item, matrix.axes))
-  matrix.exclusions = optional_items(template.at("exclude")).map(item => read_pattern(item, matrix))
+  axes = matrix.all_axes()
+  matrix.exclusions = optional_items(template.at("exclude")).map(item => read_pattern(item, axes))
   matrix
 }
 
@@ -150,13 +151,13 @@ fn read_combination(node: Node, axes: [Axis]) -> Combination {
 }
 
 // A value that the matrix doesn't have is refused, since a misspelled one would match nothing.
-fn read_pattern(node: Node, matrix: Matrix) -> Pattern {
-  node.deny_unknown_names(matrix.axes.map(axis => axis.name[..]))
+fn read_pattern(node: Node, axes: [Axis]) -> Pattern {
+  node.deny_unknown_names(axes.map(axis => axis.name[..]))
   var choices = List<Choice>()
-  for position, axis in matrix.axes {
+  for position, axis in axes {
     given = node.get(axis.name) else continue
     value = read_value(given)
-    if not (axis.values.has(value) or matrix.inclusions.any(values => values[position] == value)) {
+    if not axis.values.has(value) {
       fail mistake(given, "no combination has the value {json.quote(value)}")
     }
 

@@ -1,12 +1,13 @@
 // What a pipeline asks for, once its file has been read and its matrices expanded.
-import ./matrix { Combination }
+import ./matrix { Axis, Combination }
 
 pub data Plan { templates: List<Template> }
 
 pub data Template {
   name: Text,
   command: Text,
-  axis_names: List<Text> = [],
+  // Each has all of its values, including those that only an inclusion gives.
+  axes: List<Axis> = [],
   jobs: List<Job> = [Job {}],
   // The positions in the plan of the templates that have to settle first.
   prerequisites: List<Size> = [],
@@ -22,12 +23,12 @@ pub data Job { values: Combination = [] }
 
 // Returns the job's settings, as in ["os=linux", "python=3.12"].
 pub fn Template.settings(self, job: Job) -> List<Text> {
-  List.filled_by(@axis_names.size, axis => "{@axis_names[axis]}={job.values[axis]}")
+  List.filled_by(@axes.size, axis => "{@axes[axis].name}={job.values[axis]}")
 }
 
 // Returns the name that the job is shown by, as in "test (os=linux, python=3.12)".
 pub fn Template.label(self, job: Job) -> Text {
-  if @axis_names.is_empty() { @name } else { "{@name} ({@settings(job).join(", ")})" }
+  if @axes.is_empty() { @name } else { "{@name} ({@settings(job).join(", ")})" }
 }
 
 pub const name_letters = ascii_set_where(c => c.is_letter() or c.is_digit() or c is '_' | '-')

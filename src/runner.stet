@@ -19,10 +19,14 @@ type Runner {
   max_running: Int,
   commands: Children<JobId>,
   active: Map<JobId, ActiveJob> = Map(),
+  problems: Map<JobId, Text> = Map(),
 }
 
+// `problems` says what went wrong with each job that failed, in the order that they did.
+pub data Finished { schedule: Schedule, problems: Map<JobId, Text> }
+
 // Runs the plan until every job has settled.
-pub fn run(plan: Plan, max_running: Int) -> Schedule {
+pub fn run(plan: Plan, max_running: Int) -> Finished {
   // The commands get no input, so they need no room to queue it.
   var runner = Runner {
     schedule: Schedule.new(plan),
@@ -32,10 +36,12 @@ pub fn run(plan: Plan, max_running: Int) -> Schedule {
 
   loop {
     runner.start_jobs()
-    if runner.active.is_empty() { return take runner.schedule }
+    if runner.active.is_empty() { break }
     runner.commands.wait()
     while runner.commands.next() is some(event) { runner.handle(event) }
   }
+
+  Finished { schedule: take runner.schedule, problems: take runner.problems }
 }
 
 fn Runner.start_jobs(edit self) {
@@ -77,8 +83,12 @@ fn Runner.finish(edit self, id: JobId, status: exec.ExitStatus) {
   problem = problem_with(status)
   @schedule.finish(id, if problem is none { :succeeded } else { :failed })
   state = @schedule.stages[id.stage].states[id.job]
-  detail = problem.map(text => ": {text}") else ""
-  io.print_error("[{job.label}] {state.name}{detail}")
+  if problem is some(text) {
+    io.print_error("[{job.label}] {state.name}: {text}")
+    @problems[id] = text
+  } else {
+    io.print_error("[{job.label}] {state.name}")
+  }
 }
 
 // Returns none if the command succeeded.

@@ -6,8 +6,8 @@ import ./plan { Job, Template }
 // Values reach the command only as variables, so the shell never reads one as code.
 pub fn start(template: Template, job: Job) -> exec.StartResult {
   var env = List<exec.Variable>()
-  for axis, name in template.axis_names {
-    env.push(variable("MATRIX_{name.upper_ascii()}", job.values[axis]))
+  for position, axis in template.axes {
+    env.push(variable("MATRIX_{axis.name.upper_ascii()}", job.values[position]))
   }
 
   // In a tree, all that the command started ends with it, and the terminal's Ctrl-C doesn't reach
