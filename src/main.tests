@@ -125,3 +125,43 @@ test "the outcomes are printed as grids" {
       """
   })
 }
+
+// Runs three siblings, two at a time, of which the first fails while the second is running. Another
+// template needs them.
+fn expect_siblings(fields: Str, exit_code: Int, states: Str) {
+  siblings = `"t": {"run": "slow", "matrix": {"n": [1, 2, 3]}` + fields + "}"
+  with_pipeline(siblings + `, "next": {"run": "pass", "needs": ["t"]}`, () => {
+    Exec.register_once("sh", Script { steps: [:sleep(1s)], code: 7 })
+    result = run_command("-j 2 p.json")
+    expect result.exit_code == exit_code
+    expect states_in(result.stdout) == states
+    expect Exec.signals.has(:term) == states.contains("canceled")
+  })
+}
+
+// Returns the outcomes in the grids of a report.
+fn states_in(report: Str) -> Text {
+  words = ["passed", "FAILED", "tolerated", "skipped", "canceled"]
+  rows = report.lines().filter(line => not line.contains(": "))
+  rows.flat_map(row => row.words().filter(word => words.has(word))).join(" ")
+}
+
+test "a failure cancels its siblings" { expect_siblings("", 1, "FAILED canceled canceled skipped") }
+
+test "without fail_fast, the siblings go on" {
+  expect_siblings(`, "fail_fast": false`, 1, "FAILED passed passed skipped")
+}
+
+test "a tolerated failure cancels nothing, and the run passes" {
+  expect_siblings(`, "tolerate": [{"n": 1}]`, 0, "tolerated passed passed passed")
+}
+
+test "tolerating one job doesn't excuse another" {
+  expect_siblings(`, "tolerate": [{"n": 2}]`, 1, "FAILED canceled canceled skipped")
+}
+
+test "a failure leaves other templates alone" {
+  with_pipeline(`"a": {"run": "fail"}, "b": {"run": "slow"}`, () => {
+    expect states_in(run_command("-j 2 p.json").stdout) == "FAILED passed"
+  })
+}

@@ -15,7 +15,8 @@ pub Mistake is Shown {
 }
 
 const template_fields: List<Str> = [
-  "run", "matrix", "include", "exclude", "needs", "when", "timeout_seconds",
+  "run", "matrix", "include", "exclude", "needs", "when", "tolerate", "fail_fast",
+  "timeout_seconds",
 ]
 
 // The position of each template in the file, by its name.
@@ -71,13 +72,19 @@ fn read_template(name: Str, node: Node, positions: Positions) -> Template {
   if command.has(0) { fail mistake(node.at("run"), "can't have a NUL character") }
 
   matrix = read_matrix(node)
+  axes = matrix.all_axes()
+  tolerated = read_tolerated(node.at("tolerate"), axes)
   Template {
     name,
     command,
-    axes: matrix.all_axes(),
-    jobs: matrix.expand().map(values => Job { values }),
+    axes,
+    jobs: matrix.expand().map(values => Job {
+      values,
+      is_tolerated: tolerated.any(pattern => pattern.matches(values)),
+    }),
     prerequisites: optional_items(node.at("needs")).map(item => read_need(item, positions)),
     when: read_when(node.at("when")) else :success,
+    fail_fast: node.at("fail_fast").opt_bool() else true,
     timeout: node.at("timeout_seconds").opt_int(min: 1).map(n => Duration.from_seconds(n))
       else forever,
   }
@@ -91,6 +98,15 @@ fn read_need(node: Node, positions: Positions) -> Size {
 fn read_when(node: Node) -> When? {
   word = try node.opt_text()
   When.from_name(word) else fail mistake(node, "must be success, failure or always")
+}
+
+fn read_tolerated(node: Node, axes: [Axis]) -> List<Pattern> {
+  match node.value() {
+    :missing | :null | :bool(false) => []
+    :bool(true) => [Pattern { choices: [] }]
+    :list(items) => items.map(item => read_pattern(item, axes))
+    :text(_) | :number(_) | :object(_) | :raw => fail mistake(node, "must be a Boolean or a list")
+  }
 }
 
 // Returns the items of a list that may be left out.

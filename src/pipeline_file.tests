@@ -81,3 +81,11 @@ test "prerequisites that could never settle are refused" {
   ) == "templates.a: waits for itself: a -> b -> a"
   expect field_refusal(`"when": "never"`) == "when: must be success, failure or always"
 }
+
+test "all of a template's jobs can be tolerated, or just some" {
+  (value, expected) = each(("true", "a b"), ("false", ""), (`[{"os": "b"}]`, "b"))
+  template = template_with(`"matrix": {"os": ["a", "b"]}, "tolerate": ` + value)
+  expect template.jobs.filter(job => job.is_tolerated).map(job => job.values[0]).join(" ")
+    == expected
+  expect field_refusal(`"tolerate": "yes"`) == "tolerate: must be a Boolean or a list"
+}

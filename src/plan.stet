@@ -12,6 +12,8 @@ pub data Template {
   // The positions in the plan of the templates that have to settle first.
   prerequisites: List<Size> = [],
   when: When = :success,
+  // Whether a job that fails cancels its siblings.
+  fail_fast: Bool = true,
   // How long each job may run.
   timeout: Duration = forever,
 }
@@ -19,7 +21,7 @@ pub data Template {
 // What has to have become of a template's prerequisites for its jobs to run.
 pub type When = success | failure | always
 
-pub data Job { values: Combination = [] }
+pub data Job { values: Combination = [], is_tolerated: Bool = false }
 
 // Returns the job's settings, as in ["os=linux", "python=3.12"].
 pub fn Template.settings(self, job: Job) -> List<Text> {

@@ -7,12 +7,18 @@ import system
 import ./plan { Plan }
 import ./schedule { JobId, Schedule }
 import ./shell
+import ./stage { Ending }
 
 // How long a command has between SIGTERM and SIGKILL.
 const grace = 5s
 
 // A job whose command has been started, and hasn't ended.
-type ActiveJob { label: Text, output: LineReader, error: LineReader }
+type ActiveJob {
+  label: Text,
+  output: LineReader,
+  error: LineReader,
+  was_told_to_stop: Bool = false,
+}
 
 type Runner {
   schedule: Schedule,
@@ -36,6 +42,7 @@ pub fn run(plan: Plan, max_running: Int) -> Finished {
 
   loop {
     runner.start_jobs()
+    runner.stop_canceled_jobs()
     if runner.active.is_empty() { break }
     runner.commands.wait()
     while runner.commands.next() is some(event) { runner.handle(event) }
@@ -46,6 +53,15 @@ pub fn run(plan: Plan, max_running: Int) -> Finished {
 
 fn Runner.start_jobs(edit self) {
   while @active.size < @max_running and @schedule.start_next() is some(id) { @start(id) }
+}
+
+fn Runner.stop_canceled_jobs(edit self) {
+  for id, edit job in @active {
+    if @schedule.state(id) is :stopping and not job.was_told_to_stop {
+      job.was_told_to_stop = true
+      @commands.stop(id)
+    }
+  }
 }
 
 fn Runner.start(edit self, id: JobId) {
@@ -80,21 +96,24 @@ fn Runner.finish(edit self, id: JobId, status: exec.ExitStatus) {
   job.read_output([], has_ended: true)
   job.read_error([], has_ended: true)
 
-  problem = problem_with(status)
-  @schedule.finish(id, if problem is none { :succeeded } else { :failed })
-  state = @schedule.stages[id.stage].states[id.job]
-  if problem is some(text) {
-    io.print_error("[{job.label}] {state.name}: {text}")
-    @problems[id] = text
+  @schedule.finish(id, ending_of(status))
+  state = @schedule.state(id)
+  if state is :failed | :tolerated {
+    @problems[id] = describe(status)
+    io.print_error("[{job.label}] {state.name}: {describe(status)}")
   } else {
     io.print_error("[{job.label}] {state.name}")
   }
 }
 
-// Returns none if the command succeeded.
-fn problem_with(status: exec.ExitStatus) -> Text? {
+table ending_of(status: exec.ExitStatus) -> Ending {
+  :exited(0) => :succeeded
+  :canceled  => :stopped
+  else       => :failed
+}
+
+fn describe(status: exec.ExitStatus) -> Text {
   match status {
-    :exited(0) => none
     :exited(code) => "exit code {code}"
     :killed(signal) => "killed by signal {signal}"
     :timed_out => "took too long"

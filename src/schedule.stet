@@ -1,6 +1,6 @@
 // Decides which job starts when. It runs nothing itself: it's told how each job ended.
 import ./plan { Plan, When }
-import ./stage { Ending, Stage }
+import ./stage { Ending, Stage, State }
 
 // A job, by the positions of its template in the plan and of its combination in the template.
 pub data JobId { stage: Size, job: Size }
@@ -33,6 +33,8 @@ pub fn Schedule.start_next(edit self) -> JobId? {
 pub fn Schedule.finish(edit self, id: JobId, ending: Ending) {
   @stages[id.stage].finish(id.job, ending)
 }
+
+pub fn Schedule.state(self, id: JobId) -> State { @stages[id.stage].states[id.job] }
 
 pub fn Schedule.is_over(self) -> Bool { @stages.all(stage => stage.is_settled()) }
 

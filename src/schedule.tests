@@ -1,4 +1,4 @@
-import ./plan { Template }
+import ./plan { Job, Template }
 
 fn template(name: Str, prerequisites: List<Size> = [], when: When = :success) -> Template {
   Template { name, command: "true", prerequisites, when }
@@ -47,4 +47,17 @@ test "a template with no jobs counts as skipped, and passes a failure on" {
   expect outcomes([template("good"), empty, template("deploy", [1])]) == "passed skipped: passed"
   expect outcomes([template("bad"), empty, template("alert", [1], :failure)])
     == "failed passed: failed"
+}
+
+test "a sibling that ends by itself as it's canceled keeps its own outcome" {
+  (ending, state) =
+    each((Ending.succeeded, State.passed), (:failed, :failed), (:stopped, :canceled))
+  var schedule =
+    Schedule.new(Plan { templates: [Template { ..template("t"), jobs: [Job {}, Job {}] }] })
+  first = schedule.start_next() else panic("no first job")
+  second = schedule.start_next() else panic("no second job")
+  schedule.finish(first, :failed)
+  expect schedule.state(second) == :stopping and not schedule.is_over()
+  schedule.finish(second, ending)
+  expect schedule.state(second) == state and schedule.verdict() == :failed
 }

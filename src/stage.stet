@@ -5,13 +5,16 @@ pub table State | is_settled: Bool {
   waiting       | false  // for its prerequisites
   queued        | false  // for a free slot
   running       | false
+  stopping      | false  // canceled, but its command hasn't ended yet
   passed        | true
   failed        | true
+  tolerated     | true
   skipped       | true
+  canceled      | true
 }
 
 // How a job's command ended.
-pub type Ending = succeeded | failed
+pub type Ending = succeeded | failed | stopped
 
 // How a whole template went, as the templates that need it see it.
 pub type Result = passed | failed | skipped
@@ -67,12 +70,31 @@ pub fn Stage.start_next(edit self) -> Size? {
 }
 
 pub fn Stage.finish(edit self, job: Size, ending: Ending) {
-  require job < @states.size and @states[job] is :running
+  require job < @states.size and @states[job] is :running | :stopping
 
-  @states[job] = match ending {
-    :succeeded => :passed
-    :failed => :failed
-  }
-
+  state = final_state(ending, @states[job], @template.jobs[job].is_tolerated)
+  @states[job] = state
   @unsettled -= 1
+  if state is :failed and @template.fail_fast { @cancel_unsettled() }
+}
+
+// A command that ended by itself keeps its own outcome, even if it was about to be stopped.
+table final_state(ending: Ending, state: State, is_tolerated: Bool) -> State {
+  :succeeded | _         | _     => :passed
+  :stopped   | :stopping | _     => :canceled
+  _          | _         | true  => :tolerated
+  _          | _         | false => :failed
+}
+
+fn Stage.cancel_unsettled(edit self) {
+  @states = @states.map(state => after_cancel(state))
+  @unsettled = @states.count(state => not state.is_settled)
+}
+
+fn after_cancel(state: State) -> State {
+  match state {
+    :waiting | :queued => :canceled
+    :running => :stopping
+    :stopping | :passed | :failed | :tolerated | :skipped | :canceled => state
+  }
 }
