@@ -1,6 +1,7 @@
 // matrix [--jobs N] [--list] PIPELINE
 import cli
 import io
+import sockets
 import system
 import unix
 import ./pipeline_file
@@ -27,7 +28,7 @@ fn report_error(exit_code: u8, message: Str) -> u8 {
 }
 
 // Returns `exit_code`, unless the text couldn't be printed.
-fn print_and_exit(text: Str, exit_code: u8) -> u8 {
+fn print_output(text: Str, exit_code: u8) -> u8 {
   io.write_stdout(text) catch e {
     return report_error(exit_lost_output, "output was lost: {e}")
   }
@@ -42,9 +43,15 @@ fn main() -> u8 {
   }
 
   plan = pipeline_file.parse(source) catch e { return report_error(exit_bad_pipeline, "{e}") }
-  if options.list { return print_and_exit(report.job_list(plan), 0) }
+  if options.list { return print_output(report.job_list(plan), 0) }
 
-  finished = runner.run(plan, options.jobs else Process.cpu_count())
+  max_running = options.jobs else Process.cpu_count()
+  finished =
+    sockets.receive_signals([:int, :term, :hup], signals => runner.run(plan, max_running, signals))
   exit_code = if finished.schedule.verdict() is :passed { 0 } else { exit_failed }
-  print_and_exit(report.outcomes(finished.schedule, finished.problems), exit_code)
+  final_code = print_output(report.outcomes(finished.schedule, finished.problems), exit_code)
+
+  // Shells expect a program to end by the signal that it received.
+  if finished.signal is some(signal) { Signals.exit_with_signal(signal) }
+  final_code
 }

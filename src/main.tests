@@ -1,6 +1,7 @@
 // These tests run the real main on a simulated machine.
 import exec { Script }
-import server/scenarios { CommandResult, run_command }
+import unix { SignalKind }
+import server/scenarios { CommandResult, run_command, start_command, wait }
 
 with scenarios
 
@@ -164,4 +165,54 @@ test "a failure leaves other templates alone" {
   with_pipeline(`"a": {"run": "fail"}, "b": {"run": "slow"}`, () => {
     expect states_in(run_command("-j 2 p.json").stdout) == "FAILED passed"
   })
+}
+
+test "a signal cancels all but the cleanup jobs" {
+  (signal, exit_code) = each((SignalKind.int, 130), (:term, 143), (:hup, 129))
+  templates = [
+    `"test": {"run": "slow", "matrix": {"n": [1, 2, 3]}}`,
+    `"report": {"run": "pass", "needs": ["test"], "when": "always"}`,
+    `"tidy": {"run": "slow", "needs": ["report"], "cleanup": true}`,
+  ]
+
+  with_pipeline(templates.join(", "), () => {
+    process = start_command("-j 2 p.json")
+    wait(10s)
+    process.signal(signal)
+    expect process.wait_for_exit(70s) == exit_code
+    expect states_in(process.stdout()) == "canceled canceled canceled canceled passed"
+    expect process.stdout().ends_with("Verdict: canceled (1 passed, 4 canceled)\n")
+    expect Exec.calls.size == 3
+  })
+}
+
+test "a cleanup job that's running survives any number of signals" {
+  with_pipeline(`"tidy": {"run": "slow", "cleanup": true}`, () => {
+    process = start_command("p.json")
+    for signal in [SignalKind.int, :int, :term, :hup] {
+      wait(10s)
+      process.signal(signal)
+    }
+
+    expect process.wait_for_exit(1m) == 130
+    expect states_in(process.stdout()) == "passed" and Exec.signals.is_empty()
+  })
+}
+
+test "a job that ignores SIGTERM is killed before its cleanup starts" {
+  templates = `"a": {"run": "stuck"}, "tidy": {"run": "pass", "needs": ["a"], "cleanup": true}`
+  with_pipeline(templates, () => {
+    script("stuck", Script { steps: [:sleep(1h)], ignores_signals: true })
+    process = start_command("-j 2 p.json")
+    wait(1s)
+    process.signal(:term)
+    wait(4s)
+    expect Exec.calls.size == 1
+    expect process.wait_for_exit(5s) == 143
+    expect states_in(process.stdout()) == "canceled passed" and Exec.signals.has(:kill)
+  })
+}
+
+test "a cleanup job that fails fails the run, but its siblings go on" {
+  expect_siblings(`, "cleanup": true`, 1, "FAILED passed passed skipped")
 }

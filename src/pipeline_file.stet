@@ -15,7 +15,7 @@ pub Mistake is Shown {
 }
 
 const template_fields: List<Str> = [
-  "run", "matrix", "include", "exclude", "needs", "when", "tolerate", "fail_fast",
+  "run", "matrix", "include", "exclude", "needs", "when", "tolerate", "fail_fast", "cleanup",
   "timeout_seconds",
 ]
 
@@ -74,6 +74,12 @@ fn read_template(name: Str, node: Node, positions: Positions) -> Template {
   matrix = read_matrix(node)
   axes = matrix.all_axes()
   tolerated = read_tolerated(node.at("tolerate"), axes)
+  is_cleanup = node.at("cleanup").opt_bool() else false
+  fail_fast = node.at("fail_fast").opt_bool() else (not is_cleanup)
+  if is_cleanup and fail_fast {
+    fail mistake(node.at("fail_fast"), "can't be true for cleanup jobs")
+  }
+
   Template {
     name,
     command,
@@ -83,8 +89,9 @@ fn read_template(name: Str, node: Node, positions: Positions) -> Template {
       is_tolerated: tolerated.any(pattern => pattern.matches(values)),
     }),
     prerequisites: optional_items(node.at("needs")).map(item => read_need(item, positions)),
-    when: read_when(node.at("when")) else :success,
-    fail_fast: node.at("fail_fast").opt_bool() else true,
+    when: read_when(node.at("when")) else if is_cleanup { :always } else { :success },
+    fail_fast,
+    is_cleanup,
     timeout: node.at("timeout_seconds").opt_int(min: 1).map(n => Duration.from_seconds(n))
       else forever,
   }

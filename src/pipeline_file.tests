@@ -89,3 +89,10 @@ test "all of a template's jobs can be tolerated, or just some" {
     == expected
   expect field_refusal(`"tolerate": "yes"`) == "tolerate: must be a Boolean or a list"
 }
+
+test "a cleanup job always runs unless it says otherwise, and can't fail fast" {
+  expect template_with(`"cleanup": true`).when == :always
+  expect template_with(`"cleanup": true, "when": "failure"`).when == :failure
+  expect field_refusal(`"cleanup": true, "fail_fast": true`)
+    == "fail_fast: can't be true for cleanup jobs"
+}

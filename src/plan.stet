@@ -14,6 +14,8 @@ pub data Template {
   when: When = :success,
   // Whether a job that fails cancels its siblings.
   fail_fast: Bool = true,
+  // Nothing cancels a cleanup job, whatever `fail_fast` says.
+  is_cleanup: Bool = false,
   // How long each job may run.
   timeout: Duration = forever,
 }

@@ -2,8 +2,11 @@
 import children { Children }
 import exec
 import io
+import sockets { SignalQueue }
 import streams { LineReader }
 import system
+import tasks
+import unix { SignalKind }
 import ./plan { Plan }
 import ./schedule { JobId, Schedule }
 import ./shell
@@ -26,13 +29,20 @@ type Runner {
   commands: Children<JobId>,
   active: Map<JobId, ActiveJob> = Map(),
   problems: Map<JobId, Text> = Map(),
+  signal: SignalKind? = none,
 }
 
-// `problems` says what went wrong with each job that failed, in the order that they did.
-pub data Finished { schedule: Schedule, problems: Map<JobId, Text> }
+pub data Finished {
+  schedule: Schedule,
+  // What went wrong with each job that failed, in the order that they did.
+  problems: Map<JobId, Text>,
+  // The signal that canceled the run, if one did.
+  signal: SignalKind?,
+}
 
-// Runs the plan until every job has settled.
-pub fn run(plan: Plan, max_running: Int) -> Finished {
+// Runs the plan until every job has settled. A signal cancels the run, and any later one is
+// ignored.
+pub fn run(plan: Plan, max_running: Int, signals: SignalQueue) -> Finished {
   // The commands get no input, so they need no room to queue it.
   var runner = Runner {
     schedule: Schedule.new(plan),
@@ -41,18 +51,31 @@ pub fn run(plan: Plan, max_running: Int) -> Finished {
   }
 
   loop {
-    runner.start_jobs()
+    runner.start_jobs(signals)
     runner.stop_canceled_jobs()
     if runner.active.is_empty() { break }
-    runner.commands.wait()
+    (_, received) = tasks.race(() => runner.commands.wait(), () => signals.next())
+    if received is some(signal) { runner.cancel(signal) }
     while runner.commands.next() is some(event) { runner.handle(event) }
   }
 
-  Finished { schedule: take runner.schedule, problems: take runner.problems }
+  Finished { schedule: take runner.schedule, problems: take runner.problems, signal: runner.signal }
 }
 
-fn Runner.start_jobs(edit self) {
-  while @active.size < @max_running and @schedule.start_next() is some(id) { @start(id) }
+fn Runner.start_jobs(edit self, signals: SignalQueue) {
+  while @active.size < @max_running {
+    // Starting many commands takes a while, and none should start after a signal.
+    if signals.next(wait: 0s) is some(signal) { @cancel(signal) }
+    id = @schedule.start_next() else return
+    @start(id)
+  }
+}
+
+fn Runner.cancel(edit self, signal: SignalKind) {
+  io.print_error("matrix: canceled, but cleanup jobs still run (Ctrl-\\ quits without them)")
+  if @signal is not none { return }
+  @signal = signal
+  @schedule.cancel()
 }
 
 fn Runner.stop_canceled_jobs(edit self) {

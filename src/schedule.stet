@@ -5,10 +5,11 @@ import ./stage { Ending, Stage, State }
 // A job, by the positions of its template in the plan and of its combination in the template.
 pub data JobId { stage: Size, job: Size }
 
-pub type Verdict = passed | failed
+pub type Verdict = passed | failed | canceled
 
 pub type Schedule {
   pub readonly stages: List<Stage>,
+  pub readonly is_canceled: Bool = false,
   // For each open stage, whether a job that it depends on failed, however far back.
   follows_failure: List<Bool>,
 }
@@ -34,6 +35,11 @@ pub fn Schedule.finish(edit self, id: JobId, ending: Ending) {
   @stages[id.stage].finish(id.job, ending)
 }
 
+pub fn Schedule.cancel(edit self) {
+  @is_canceled = true
+  for edit stage in @stages { stage.cancel() }
+}
+
 pub fn Schedule.state(self, id: JobId) -> State { @stages[id.stage].states[id.job] }
 
 pub fn Schedule.is_over(self) -> Bool { @stages.all(stage => stage.is_settled()) }
@@ -41,7 +47,8 @@ pub fn Schedule.is_over(self) -> Bool { @stages.all(stage => stage.is_settled())
 pub fn Schedule.verdict(self) -> Verdict {
   require @is_over()
 
-  if @stages.any(stage => stage.has_failure()) { :failed } else { :passed }
+  if @stages.any(stage => stage.has_failure()) { return :failed }
+  if @is_canceled { :canceled } else { :passed }
 }
 
 fn Schedule.is_ready(self, stage: Stage) -> Bool {

@@ -17,7 +17,7 @@ pub table State | is_settled: Bool {
 pub type Ending = succeeded | failed | stopped
 
 // How a whole template went, as the templates that need it see it.
-pub type Result = passed | failed | skipped
+pub type Result = passed | failed | skipped | canceled
 
 pub type Stage {
   pub readonly template: Template,
@@ -25,6 +25,8 @@ pub type Stage {
   pub readonly states: List<State>,
   // Whether it has been decided which of the jobs are to run.
   pub readonly is_open: Bool = false,
+  // Whether the run was canceled. It stays false for cleanup jobs.
+  pub readonly is_canceled: Bool = false,
   unsettled: Size,
   // No job before this position is queued.
   next: Size = 0,
@@ -42,6 +44,7 @@ pub fn Stage.has_failure(self) -> Bool { @states.has(:failed) }
 
 pub fn Stage.result(self) -> Result {
   if @has_failure() { return :failed }
+  if @states.has(:canceled) { return :canceled }
   if @states.all(state => state is :skipped) { :skipped } else { :passed }
 }
 
@@ -49,9 +52,15 @@ pub fn Stage.result(self) -> Result {
 pub fn Stage.open(edit self, should_run: [Bool]) {
   require not @is_open and should_run.size == @states.size
 
-  @states = should_run.map(runs => if runs { State.queued } else { State.skipped })
+  @states = should_run.map(runs => opening_state(@is_canceled, runs))
   @is_open = true
   @unsettled = @states.count(state => not state.is_settled)
+}
+
+table opening_state(is_canceled: Bool, should_run: Bool) -> State {
+  true  | _     => :canceled
+  false | true  => :queued
+  false | false => :skipped
 }
 
 // Marks the first queued job as running, and returns its position.
@@ -75,7 +84,7 @@ pub fn Stage.finish(edit self, job: Size, ending: Ending) {
   state = final_state(ending, @states[job], @template.jobs[job].is_tolerated)
   @states[job] = state
   @unsettled -= 1
-  if state is :failed and @template.fail_fast { @cancel_unsettled() }
+  if state is :failed and @template.fail_fast and not @template.is_cleanup { @cancel_unsettled() }
 }
 
 // A command that ended by itself keeps its own outcome, even if it was about to be stopped.
@@ -86,6 +95,13 @@ table final_state(ending: Ending, state: State, is_tolerated: Bool) -> State {
   _          | _         | false => :failed
 }
 
+// Cancels these jobs because the whole run is canceled.
+pub fn Stage.cancel(edit self) {
+  if @template.is_cleanup { return }
+  @is_canceled = true
+  if @is_open { @cancel_unsettled() }
+}
+
 fn Stage.cancel_unsettled(edit self) {
   @states = @states.map(state => after_cancel(state))
   @unsettled = @states.count(state => not state.is_settled)
@@ -93,8 +109,8 @@ fn Stage.cancel_unsettled(edit self) {
 
 fn after_cancel(state: State) -> State {
   match state {
-    :waiting | :queued => :canceled
+    :queued => :canceled
     :running => :stopping
-    :stopping | :passed | :failed | :tolerated | :skipped | :canceled => state
+    :waiting | :stopping | :passed | :failed | :tolerated | :skipped | :canceled => state
   }
 }

@@ -1,0 +1,58 @@
+#!/usr/bin/env python3
+"""Interrupts the built program, $PROGRAM, while it has real children."""
+import json
+import os
+import signal
+import subprocess
+import time
+from pathlib import Path
+
+
+def start(templates, **streams):
+    for name in ["pid", "cleaning", "cleaned"]:
+        Path(name).unlink(missing_ok=True)
+    Path("p.json").write_text(json.dumps({"templates": templates}))
+    return subprocess.Popen([os.environ["PROGRAM"], "p.json"], start_new_session=True, **streams)
+
+
+def wait_for_file(name):
+    deadline = time.monotonic() + 30
+    while not Path(name).exists():
+        assert time.monotonic() < deadline, f"{name} never appeared"
+        time.sleep(0.02)
+
+
+def ctrl_c_stops_grandchildren_and_spares_cleanup():
+    runner = start({
+        "work": {"run": "sleep 60 & echo $! > new; mv new pid; wait"},
+        "tidy": {
+            "needs": ["work"],
+            "cleanup": True,
+            "run": "if kill -0 $(cat pid); then exit 1; fi; touch cleaning; sleep 1; touch cleaned",
+        },
+    }, stdout=subprocess.PIPE, stderr=subprocess.PIPE, text=True)
+
+    # A terminal sends Ctrl-C to the whole process group.
+    wait_for_file("pid")
+    os.killpg(runner.pid, signal.SIGINT)
+    wait_for_file("cleaning")
+    os.killpg(runner.pid, signal.SIGINT)
+    report, log = runner.communicate(timeout=30)
+    assert runner.returncode == -signal.SIGINT, log
+    assert report == "work  canceled\ntidy  passed\n\nVerdict: canceled (1 passed, 1 canceled)\n", report
+    assert Path("cleaned").exists()
+
+
+def cleanup_runs_after_the_reader_has_gone():
+    runner = start({
+        "work": {"run": "seq 100000"},
+        "tidy": {"needs": ["work"], "cleanup": True, "run": "echo tidying; touch cleaned"},
+    }, stdout=subprocess.PIPE, stderr=subprocess.STDOUT)
+    runner.stdout.readline()
+    runner.stdout.close()
+    assert runner.wait(timeout=30) == 3, runner.returncode
+    assert Path("cleaned").exists()
+
+
+ctrl_c_stops_grandchildren_and_spares_cleanup()
+cleanup_runs_after_the_reader_has_gone()
