@@ -3,7 +3,8 @@ import graph { Graph }
 import json { Node }
 import scan
 import ./matrix { Axis, Choice, Combination, Matrix, Pattern }
-import ./plan { Job, Plan, Template, When }
+import ./operand { Scope }
+import ./plan { Input, Job, Plan, Template, When }
 
 // A mistake in the file, and where it is, as in "templates.test.exclude[0].os".
 pub data Mistake { place: Text, message: Text }
@@ -16,7 +17,7 @@ pub Mistake is Shown {
 
 const template_fields: List<Str> = [
   "run", "matrix", "include", "exclude", "needs", "when", "tolerate", "fail_fast", "cleanup",
-  "timeout_seconds",
+  "inputs", "timeout_seconds",
 ]
 
 // The position of each template in the file, by its name.
@@ -67,9 +68,11 @@ fn read_template(name: Str, node: Node, positions: Positions) -> Template {
     fail mistake(node, "a name can only have letters, digits, _ and -")
   }
 
+  if name == "matrix" {
+    fail mistake(node, "this name is kept for settings, as in matrix.os")
+  }
+
   node.deny_unknown_names(template_fields)
-  command = node.at("run").text(min: 1)
-  if command.has(0) { fail mistake(node.at("run"), "can't have a NUL character") }
 
   matrix = read_matrix(node)
   axes = matrix.all_axes()
@@ -80,21 +83,55 @@ fn read_template(name: Str, node: Node, positions: Positions) -> Template {
     fail mistake(node.at("fail_fast"), "can't be true for cleanup jobs")
   }
 
+  inputs = read_inputs(node.at("inputs"), Scope { templates: positions, axes })
+  needed = optional_items(node.at("needs")).map(item => read_need(item, positions))
+  mentioned = inputs.filter_map(input => input.value.mentioned())
+
   Template {
     name,
-    command,
+    command: read_code(node.at("run")),
     axes,
     jobs: matrix.expand().map(values => Job {
       values,
       is_tolerated: tolerated.any(pattern => pattern.matches(values)),
     }),
-    prerequisites: optional_items(node.at("needs")).map(item => read_need(item, positions)),
+    prerequisites: needed + mentioned,
+    inputs,
     when: read_when(node.at("when")) else if is_cleanup { :always } else { :success },
     fail_fast,
     is_cleanup,
     timeout: node.at("timeout_seconds").opt_int(min: 1).map(n => Duration.from_seconds(n))
       else forever,
   }
+}
+
+// No argument or variable can hold a NUL.
+fn read_code(node: Node) -> Text {
+  text = node.text(min: 1)
+  if text.has(0) { fail mistake(node, "can't have a NUL character") }
+  text
+}
+
+fn read_inputs(node: Node, scope: Scope) -> List<Input> {
+  if not node.has_value() { return [] }
+  node.entries().map(member => {
+    variable = variable_name(member)
+    value = operand.parse(read_code(member.value), scope) catch scan.ParseError(e) {
+      fail mistake(member.value, e.message)
+    }
+
+    Input { variable, value }
+  })
+}
+
+fn variable_name(member: json.Member) -> Text {
+  name = member.name
+  if not plan.is_name(name) or name.has('-') or name[0].is_digit() {
+    fail mistake(member.value, "isn't a name that the shell can use for a variable")
+  }
+
+  if name.starts_with("MATRIX_") { fail mistake(member.value, "MATRIX_ is kept for settings") }
+  name
 }
 
 fn read_need(node: Node, positions: Positions) -> Size {

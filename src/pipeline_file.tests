@@ -96,3 +96,19 @@ test "a cleanup job always runs unless it says otherwise, and can't fail fast" {
   expect field_refusal(`"cleanup": true, "fail_fast": true`)
     == "fail_fast: can't be true for cleanup jobs"
 }
+
+test "a template that an input mentions becomes a prerequisite" {
+  source = `{"templates": {"a": {"run": "a", "inputs": {"V": "b.outputs.v"}}, "b": {"run": "b"}}}`
+  template = parse(source).templates[0]
+  expect template.inputs == [Input { variable: "V", value: :output(1, "v") }]
+  expect template.prerequisites == [1]
+  expect field_refusal(`"inputs": {"V": "t.result"}`) == "templates.t: waits for itself: t -> t"
+}
+
+test "a mistake in an input is refused" {
+  expect field_refusal(`"inputs": {"V": "x.result"}`) == `inputs.V: there's no template named "x"`
+  expect field_refusal(`"inputs": {"MATRIX_OS": "'a'"}`)
+    == "inputs.MATRIX_OS: MATRIX_ is kept for settings"
+  name = each("", "1A", "A-B", "A=B")
+  expect field_refusal(`"inputs": {"` + name + `": "'a'"}`).ends_with("can use for a variable")
+}

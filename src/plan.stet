@@ -1,5 +1,6 @@
 // What a pipeline asks for, once its file has been read and its matrices expanded.
 import ./matrix { Axis, Combination }
+import ./operand { Operand }
 
 pub data Plan { templates: List<Template> }
 
@@ -9,9 +10,11 @@ pub data Template {
   // Each has all of its values, including those that only an inclusion gives.
   axes: List<Axis> = [],
   jobs: List<Job> = [Job {}],
-  // The positions in the plan of the templates that have to settle first.
+  // The positions in the plan of the templates that have to settle first: those that it needs, and
+  // those that it mentions.
   prerequisites: List<Size> = [],
   when: When = :success,
+  inputs: List<Input> = [],
   // Whether a job that fails cancels its siblings.
   fail_fast: Bool = true,
   // Nothing cancels a cleanup job, whatever `fail_fast` says.
@@ -19,6 +22,9 @@ pub data Template {
   // How long each job may run.
   timeout: Duration = forever,
 }
+
+// A variable that each of a template's jobs is given.
+pub data Input { variable: Text, value: Operand }
 
 // What has to have become of a template's prerequisites for its jobs to run.
 pub type When = success | failure | always
