@@ -216,3 +216,50 @@ test "a job that ignores SIGTERM is killed before its cleanup starts" {
 test "a cleanup job that fails fails the run, but its siblings go on" {
   expect_siblings(`, "cleanup": true`, 1, "FAILED passed passed skipped")
 }
+
+test "a job reads the outputs of the jobs that share its settings" {
+  templates = [
+    `"build": {"run": "build", "matrix": {"os": ["x", "y"]}}`,
+    `"test": {"run": "pass", "matrix": {"v": [1], "os": ["y", "x", "z"]}, `
+      + `"inputs": {"F": "build.outputs.file"}}`,
+    `"ship": {"run": "pass", "inputs": {"F": "build.outputs.file", "V": "build.outputs.version"}}`,
+  ]
+
+  with_pipeline(templates.join(", "), () => {
+    for (file, time) in [("x.zip", 9s), ("y.zip", 1s)] {
+      printed = "::output file={file}\n::output version=2\n"
+      Exec.register_once("sh", Script { steps: [:sleep(time), :stdout(printed)] })
+    }
+
+    expect run_command("-j 9 p.json").exit_code == 0
+    expect variables()[2..] == [
+      "F=y.zip MATRIX_V=1 MATRIX_OS=y",
+      "F=x.zip MATRIX_V=1 MATRIX_OS=x",
+      "F= MATRIX_V=1 MATRIX_OS=z",
+      "F=x.zip\ny.zip V=2",
+    ]
+  })
+}
+
+test "a cleanup job gets what a canceled job had produced" {
+  templates = [
+    `"vm": {"run": "create"}`,
+    `"tidy": {"run": "pass", "cleanup": true, "inputs": {"ID": "vm.outputs.id", "R": "vm.result"}}`,
+  ]
+
+  with_pipeline(templates.join(", "), () => {
+    script("create", Script { steps: [:stdout("::output id=i-42\n"), :sleep(1h)] })
+    process = start_command("p.json")
+    wait(1s)
+    process.signal(:int)
+    expect process.wait_for_exit(1m) == 130
+    expect variables() == ["", "ID=i-42 R=canceled"]
+  })
+}
+
+test "a malformed output fails its job" {
+  with_pipeline(`"a": {"run": "typo"}`, () => {
+    script("typo", Script { steps: [:stdout("::output version 2\n")] })
+    expect run_command("p.json").stdout.contains("FAILED a: expected ::output NAME=VALUE\n")
+  })
+}

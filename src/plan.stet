@@ -1,5 +1,5 @@
 // What a pipeline asks for, once its file has been read and its matrices expanded.
-import ./matrix { Axis, Combination }
+import ./matrix { Axis, Choice, Combination, Pattern }
 import ./operand { Operand }
 
 pub data Plan { templates: List<Template> }
@@ -39,6 +39,18 @@ pub fn Template.settings(self, job: Job) -> List<Text> {
 // Returns the name that the job is shown by, as in "test (os=linux, python=3.12)".
 pub fn Template.label(self, job: Job) -> Text {
   if @axes.is_empty() { @name } else { "{@name} ({@settings(job).join(", ")})" }
+}
+
+// Picks out this template's jobs that agree with another template's job on each axis that both
+// have.
+pub fn Template.agreeing_with(self, other: Template, job: Job) -> Pattern {
+  var choices = List<Choice>()
+  for position, axis in @axes {
+    shared = other.axes.find_where(each => each.name == axis.name) else continue
+    choices.push(Choice { axis: position, value: job.values[shared] })
+  }
+
+  Pattern { choices }
 }
 
 pub const name_letters = ascii_set_where(c => c.is_letter() or c.is_digit() or c is '_' | '-')

@@ -3,10 +3,9 @@ import children { Children }
 import exec
 import io
 import sockets { SignalQueue }
-import streams { LineReader }
-import system
 import tasks
 import unix { SignalKind }
+import ./capture { Capture }
 import ./plan { Plan }
 import ./schedule { JobId, Schedule }
 import ./shell
@@ -16,12 +15,7 @@ import ./stage { Ending }
 const grace = 5s
 
 // A job whose command has been started, and hasn't ended.
-type ActiveJob {
-  label: Text,
-  output: LineReader,
-  error: LineReader,
-  was_told_to_stop: Bool = false,
-}
+type ActiveJob { label: Text, capture: Capture, was_told_to_stop: Bool = false }
 
 type Runner {
   schedule: Schedule,
@@ -92,23 +86,18 @@ fn Runner.start(edit self, id: JobId) {
   job = template.jobs[id.job]
   label = template.label(job)
   io.print_error("[{label}] started")
-  if not @commands.add(id, shell.start(template, job), template.timeout, exec.StopOptions {
-    grace,
-  }) {
+  started = shell.start(template, job, @schedule.inputs(id))
+  if not @commands.add(id, started, template.timeout, exec.StopOptions { grace }) {
     panic("the schedule never starts a job twice")
   }
 
-  @active[id] = ActiveJob {
-    label,
-    output: LineReader.new(system.no_limit),
-    error: LineReader.new(system.no_limit),
-  }
+  @active[id] = ActiveJob { label, capture: Capture.new() }
 }
 
 fn Runner.handle(edit self, take event: children.Event<JobId>) {
   match take event {
-    :output(id, bytes) => @active[id].read_output(bytes, has_ended: false)
-    :error(id, bytes) => @active[id].read_error(bytes, has_ended: false)
+    :output(id, bytes) => @active[id].read(:output, bytes)
+    :error(id, bytes) => @active[id].read(:error, bytes)
     :exited(id, result) => @finish(id, result.status)
     :writable(_) => panic("no command is sent input")
   }
@@ -116,23 +105,28 @@ fn Runner.handle(edit self, take event: children.Event<JobId>) {
 
 fn Runner.finish(edit self, id: JobId, status: exec.ExitStatus) {
   var job = @active.swap_remove(id) else panic("only an active job ends")
-  job.read_output([], has_ended: true)
-  job.read_error([], has_ended: true)
+  show(job.label, job.capture.end())
 
-  @schedule.finish(id, ending_of(status))
+  @schedule.finish(id, ending_of(status, job.capture.has_bad_output), job.capture.outputs)
   state = @schedule.state(id)
   if state is :failed | :tolerated {
-    @problems[id] = describe(status)
-    io.print_error("[{job.label}] {state.name}: {describe(status)}")
+    problem: Text = if status is :exited(0) {
+      "expected ::output NAME=VALUE"
+    } else {
+      describe(status)
+    }
+
+    io.print_error("[{job.label}] {state.name}: {problem}")
+    @problems[id] = problem
   } else {
     io.print_error("[{job.label}] {state.name}")
   }
 }
 
-table ending_of(status: exec.ExitStatus) -> Ending {
-  :exited(0) => :succeeded
-  :canceled  => :stopped
-  else       => :failed
+table ending_of(status: exec.ExitStatus, has_bad_output: Bool) -> Ending {
+  :exited(0) | false => :succeeded
+  :canceled  | _     => :stopped
+  _          | _     => :failed
 }
 
 fn describe(status: exec.ExitStatus) -> Text {
@@ -148,26 +142,13 @@ fn describe(status: exec.ExitStatus) -> Text {
   }
 }
 
-fn ActiveJob.read_output(edit self, take bytes: List<u8>, has_ended: Bool) {
-  for line in complete_lines(edit @output, bytes, has_ended) { @show(line) }
-}
-
-fn ActiveJob.read_error(edit self, take bytes: List<u8>, has_ended: Bool) {
-  for line in complete_lines(edit @error, bytes, has_ended) { @show(line) }
+fn ActiveJob.read(edit self, stream: capture.Stream, take bytes: List<u8>) {
+  lines = @capture.add(stream, bytes)
+  show(@label, lines)
 }
 
 // Whole lines are shown, so that those of jobs that run together don't get mixed up.
-fn ActiveJob.show(self, line: [u8]) { io.print_error("[{@label}] | {line.utf8_lossy()}") }
-
-fn complete_lines(
-  edit reader: LineReader,
-  take bytes: List<u8>,
-  has_ended: Bool,
-) -> List<List<u8>> {
-  var lines = List<List<u8>>()
-  while reader.next_from_buffer(edit bytes, has_ended) catch _ { panic("a line has no limit") } {
-    lines.push(reader.line())
-  }
-
-  lines
+fn show(label: Str, lines: [Text]) {
+  if lines.is_empty() { return }
+  io.print_error(lines.map(line => "[{label}] | {line}").join("\n"))
 }

@@ -1,4 +1,5 @@
 // Decides which job starts when. It runs nothing itself: it's told how each job ended.
+import ./operand { Operand }
 import ./plan { Plan, When }
 import ./stage { Ending, Stage, State }
 
@@ -31,8 +32,13 @@ pub fn Schedule.start_next(edit self) -> JobId? {
   none
 }
 
-pub fn Schedule.finish(edit self, id: JobId, ending: Ending) {
-  @stages[id.stage].finish(id.job, ending)
+pub fn Schedule.finish(
+  edit self,
+  id: JobId,
+  ending: Ending,
+  take outputs: Map<Text, Text> = Map(),
+) {
+  @stages[id.stage].finish(id.job, ending, outputs)
 }
 
 pub fn Schedule.cancel(edit self) {
@@ -41,6 +47,23 @@ pub fn Schedule.cancel(edit self) {
 }
 
 pub fn Schedule.state(self, id: JobId) -> State { @stages[id.stage].states[id.job] }
+
+// Returns the name and the value of each input of a job that has been started.
+pub fn Schedule.inputs(self, id: JobId) -> List<(Text, Text)> {
+  @stages[id.stage].template.inputs.map(input => (copy input.variable, @value_of(input.value, id)))
+}
+
+fn Schedule.value_of(self, operand: Operand, reader: JobId) -> Text {
+  template = @stages[reader.stage].template
+  job = template.jobs[reader.job]
+  match operand {
+    :literal(text) => text
+    :setting(axis) => job.values[axis]
+    :result(source) => @stages[source].result().name
+    :output(source, name) =>
+      @stages[source].output(name, @stages[source].template.agreeing_with(template, job))
+  }
+}
 
 pub fn Schedule.is_over(self) -> Bool { @stages.all(stage => stage.is_settled()) }
 

@@ -4,8 +4,8 @@ import system
 import ./plan { Job, Template }
 
 // Values reach the command only as variables, so the shell never reads one as code.
-pub fn start(template: Template, job: Job) -> exec.StartResult {
-  var env = List<exec.Variable>()
+pub fn start(template: Template, job: Job, inputs: [(Text, Text)]) -> exec.StartResult {
+  var env = inputs.map(((name, value)) => variable(name, value))
   for position, axis in template.axes {
     env.push(variable("MATRIX_{axis.name.upper_ascii()}", job.values[position]))
   }

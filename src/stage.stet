@@ -1,4 +1,5 @@
 // The progress of one template's jobs, which are each other's siblings.
+import ./matrix { Pattern }
 import ./plan { Template }
 
 pub table State | is_settled: Bool {
@@ -23,6 +24,8 @@ pub type Stage {
   pub readonly template: Template,
   // One for each of the template's jobs.
   pub readonly states: List<State>,
+  // What each job produced. A job that failed keeps its outputs, since a cleanup may need them.
+  outputs: List<Map<Text, Text>>,
   // Whether it has been decided which of the jobs are to run.
   pub readonly is_open: Bool = false,
   // Whether the run was canceled. It stays false for cleanup jobs.
@@ -34,7 +37,12 @@ pub type Stage {
 
 pub fn Stage.new(take template: Template) -> Stage {
   count = template.jobs.size
-  Stage { template, states: List.filled(count, State.waiting), unsettled: count }
+  Stage {
+    template,
+    states: List.filled(count, State.waiting),
+    outputs: List.filled(count, Map<Text, Text>()),
+    unsettled: count,
+  }
 }
 
 // A template with no jobs has to be opened too, so that it doesn't settle before its prerequisites.
@@ -46,6 +54,19 @@ pub fn Stage.result(self) -> Result {
   if @has_failure() { return :failed }
   if @states.has(:canceled) { return :canceled }
   if @states.all(state => state is :skipped) { :skipped } else { :passed }
+}
+
+// Returns the different values that the matching jobs gave this output, one to a line. They're in
+// the order of the jobs, so it doesn't matter which finished first.
+pub fn Stage.output(self, name: Str, wanted: Pattern) -> Text {
+  var values = Set<Text>()
+  for position, job in @template.jobs {
+    if wanted.matches(job.values) and @outputs[position].get(name) is some(value) {
+      values.add(value)
+    }
+  }
+
+  values.keys().join("\n")
 }
 
 // Queues the jobs that should run, and skips the others.
@@ -78,11 +99,12 @@ pub fn Stage.start_next(edit self) -> Size? {
   none
 }
 
-pub fn Stage.finish(edit self, job: Size, ending: Ending) {
+pub fn Stage.finish(edit self, job: Size, ending: Ending, take outputs: Map<Text, Text>) {
   require job < @states.size and @states[job] is :running | :stopping
 
   state = final_state(ending, @states[job], @template.jobs[job].is_tolerated)
   @states[job] = state
+  @outputs[job] = outputs
   @unsettled -= 1
   if state is :failed and @template.fail_fast and not @template.is_cleanup { @cancel_unsettled() }
 }

@@ -33,6 +33,17 @@ END
 expect_exit 0 "$PROGRAM" --jobs 2 together.json
 expect_text err '[meet (side=right)] | met'
 
+# An output arrives as it was printed, and is never run as code.
+cat > outputs.json <<'END'
+{"templates": {
+  "make": {"run": "echo '::output text=$(touch injected); \"é\"'"},
+  "use": {"inputs": {"TEXT": "make.outputs.text"}, "run": "echo \"got $TEXT\""}
+}}
+END
+expect_exit 0 "$PROGRAM" outputs.json
+expect_text err '[use] | got $(touch injected); "é"'
+[ ! -e injected ]
+
 # The first line that fails ends the job.
 echo '{"templates": {"stop": {"run": "false; touch reached"}}}' > stop.json
 expect_exit 1 "$PROGRAM" stop.json
