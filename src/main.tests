@@ -263,3 +263,32 @@ test "a malformed output fails its job" {
     expect run_command("p.json").stdout.contains("FAILED a: expected ::output NAME=VALUE\n")
   })
 }
+
+test "a condition waits for the job that it mentions, and is asked for each combination" {
+  templates = [
+    `"test": {"run": "pass", "matrix": {"os": ["x", "y", "z"]}, `
+      + `"if": "matrix.os == diff.outputs.changed or matrix.os == 'z'"}`,
+    `"diff": {"run": "diff"}`,
+  ]
+
+  with_pipeline(templates.join(", "), () => {
+    script("diff", Script {
+      steps: [:stdout("::output changed=x\n"), :sleep(1m), :stdout("::output changed=y\n")],
+    })
+
+    result = run_command("-j 9 p.json")
+    expect result.exit_code == 0 and states_in(result.stdout) == "skipped passed passed passed"
+  })
+}
+
+test "a condition can ask which job failed" {
+  templates = [
+    `"a": {"run": "fail"}, "b": {"run": "fail", "tolerate": true}`,
+    `"after_a": {"run": "pass", "when": "always", "if": "a.result == 'failed'"}`,
+    `"after_b": {"run": "pass", "when": "always", "if": "b.result == 'failed'"}`,
+  ]
+
+  with_pipeline(templates.join(", "), () => {
+    expect states_in(run_command("p.json").stdout) == "FAILED tolerated passed skipped"
+  })
+}

@@ -2,6 +2,7 @@
 import graph { Graph }
 import json { Node }
 import scan
+import ./condition { Condition }
 import ./matrix { Axis, Choice, Combination, Matrix, Pattern }
 import ./operand { Scope }
 import ./plan { Input, Job, Plan, Template, When }
@@ -16,7 +17,7 @@ pub Mistake is Shown {
 }
 
 const template_fields: List<Str> = [
-  "run", "matrix", "include", "exclude", "needs", "when", "tolerate", "fail_fast", "cleanup",
+  "run", "matrix", "include", "exclude", "needs", "when", "if", "tolerate", "fail_fast", "cleanup",
   "inputs", "timeout_seconds",
 ]
 
@@ -83,9 +84,13 @@ fn read_template(name: Str, node: Node, positions: Positions) -> Template {
     fail mistake(node.at("fail_fast"), "can't be true for cleanup jobs")
   }
 
-  inputs = read_inputs(node.at("inputs"), Scope { templates: positions, axes })
+  scope = Scope { templates: positions, axes }
+  when = read_when(node.at("when")) else if is_cleanup { When.always } else { When.success }
+  condition = read_condition(node.at("if"), when, scope)
+  inputs = read_inputs(node.at("inputs"), scope)
   needed = optional_items(node.at("needs")).map(item => read_need(item, positions))
-  mentioned = inputs.filter_map(input => input.value.mentioned())
+  mentioned =
+    (condition.operands() + inputs.map(input => input.value)).filter_map(each => each.mentioned())
 
   Template {
     name,
@@ -97,7 +102,8 @@ fn read_template(name: Str, node: Node, positions: Positions) -> Template {
     }),
     prerequisites: needed + mentioned,
     inputs,
-    when: read_when(node.at("when")) else if is_cleanup { :always } else { :success },
+    when,
+    condition,
     fail_fast,
     is_cleanup,
     timeout: node.at("timeout_seconds").opt_int(min: 1).map(n => Duration.from_seconds(n))
@@ -110,6 +116,19 @@ fn read_code(node: Node) -> Text {
   text = node.text(min: 1)
   if text.has(0) { fail mistake(node, "can't have a NUL character") }
   text
+}
+
+fn read_condition(node: Node, when: When, scope: Scope) -> Condition {
+  text = node.opt_text() else return Condition.always()
+  parsed = condition.parse(text, scope) catch e {
+    fail mistake(node, "at column {e.column}: {e.message}")
+  }
+
+  if when is :success and parsed.operands().any(each => each is :result(_)) {
+    fail mistake(node, "a result here could only be 'passed', so set \"when\" to failure or always")
+  }
+
+  parsed
 }
 
 fn read_inputs(node: Node, scope: Scope) -> List<Input> {

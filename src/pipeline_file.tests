@@ -112,3 +112,10 @@ test "a mistake in an input is refused" {
   name = each("", "1A", "A-B", "A=B")
   expect field_refusal(`"inputs": {"` + name + `": "'a'"}`).ends_with("can use for a variable")
 }
+
+test "a mistake in a condition is refused" {
+  expect field_refusal(`"if": "'a' = 'b'"`) == "if: at column 5: expected == or !="
+  expect field_refusal(`"if": "t.outputs.a == ''"`) == "templates.t: waits for itself: t -> t"
+  expect field_refusal(`"if": "t.result == 'failed'"`)
+    == `if: a result here could only be 'passed', so set "when" to failure or always`
+}

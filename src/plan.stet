@@ -1,4 +1,5 @@
 // What a pipeline asks for, once its file has been read and its matrices expanded.
+import ./condition { Condition }
 import ./matrix { Axis, Choice, Combination, Pattern }
 import ./operand { Operand }
 
@@ -14,6 +15,8 @@ pub data Template {
   // those that it mentions.
   prerequisites: List<Size> = [],
   when: When = :success,
+  // Asked for each job, once `when` is met.
+  condition: Condition = Condition.always(),
   inputs: List<Input> = [],
   // Whether a job that fails cancels its siblings.
   fail_fast: Bool = true,

@@ -83,9 +83,20 @@ fn Schedule.open(edit self, position: Size) {
   follows_failure =
     template.prerequisites.any(needed => @follows_failure[needed] or @stages[needed].has_failure())
   all_passed = template.prerequisites.all(needed => @stages[needed].result() is :passed)
-  should_run = List.filled(template.jobs.size, is_due(template.when, all_passed, follows_failure))
+  is_wanted = is_due(template.when, all_passed, follows_failure)
+  should_run = List.filled_by(
+    template.jobs.size,
+    job => is_wanted and @meets_condition(JobId { stage: position, job }),
+  )
   @follows_failure[position] = follows_failure
   @stages[position].open(should_run)
+}
+
+fn Schedule.meets_condition(self, id: JobId) -> Bool {
+  condition = @stages[id.stage].template.condition
+  condition.holds(
+    condition.comparisons.map(each => @value_of(each.left, id) == @value_of(each.right, id))
+  )
 }
 
 table is_due(when: When, all_passed: Bool, follows_failure: Bool) -> Bool {
