@@ -292,3 +292,30 @@ test "a condition can ask which job failed" {
     expect states_in(run_command("p.json").stdout) == "FAILED tolerated passed skipped"
   })
 }
+
+test "whichever children crash or hang, the cleanup runs last, and the verdict fits the grid" {
+  templates = [
+    `"test": {"run": "pass", "matrix": {"n": [1, 2, 3]}, "tolerate": [{"n": 1}], "timeout_seconds": 60}`,
+    `"tidy": {"run": "slow", "needs": ["test"], "cleanup": true, "timeout_seconds": 600}`,
+  ]
+
+  with_pipeline(templates.join(", "), () => {
+    result = simulate(() => run_command("-j 2 p.json"))
+
+    // Standard error can fail too, so the log isn't relied on. A start that failed is still a call.
+    tidied_last = Exec.spawn.calls.last() is some(call) and call.args.run.words().has("slow")
+    match result.exit_code {
+      2 => expect Exec.spawn.calls.is_empty()  // The disk failed as the pipeline was read.
+      3 => expect tidied_last  // Standard output failed.
+      137 => expect tidied_last or result.stdout.is_empty()  // The runner itself was killed.
+      143 => expect tidied_last or Exec.spawn.calls.is_empty()  // SIGTERM may come before any job.
+      else => {
+        states = states_in(result.stdout).words().list()
+        expect tidied_last and states.size == 4
+        expect states[0] != "FAILED" and states[3] is "passed" | "FAILED"
+        expect states[..3].has("FAILED") or not states.has("canceled")
+        expect result.exit_code == if states.has("FAILED") { 1 } else { 0 }
+      }
+    }
+  })
+}

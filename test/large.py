@@ -1,0 +1,46 @@
+#!/usr/bin/env python3
+"""Runs large pipelines through the built program, $PROGRAM."""
+import json
+import os
+import subprocess
+from pathlib import Path
+
+
+def verdict(templates):
+    Path("p.json").write_text(json.dumps({"templates": templates}))
+    command = [os.environ["PROGRAM"], "--jobs", "16", "p.json"]
+    return subprocess.run(command, capture_output=True, text=True, timeout=50).stdout.splitlines()[-1]
+
+
+def numbers(count):
+    return list(range(count))
+
+
+# Each of some 2,000 combinations runs once, and its output reaches the job with the same settings.
+assert verdict({
+    "make": {
+        "matrix": {"a": numbers(40), "b": numbers(50)},
+        "exclude": [{"a": 7}],
+        "run": "echo $MATRIX_A-$MATRIX_B >> ran; echo ::output square=$((MATRIX_B * MATRIX_B))",
+    },
+    "check": {
+        "matrix": {"b": numbers(50)},
+        "inputs": {"SQUARE": "make.outputs.square"},
+        "run": 'test "$SQUARE" = $((MATRIX_B * MATRIX_B))',
+    },
+}) == "Verdict: passed (2000 passed)"
+expected = [f"{a}-{b}" for a in range(40) for b in range(50) if a != 7]
+assert sorted(Path("ran").read_text().split()) == sorted(expected)
+
+# A failure skips a long chain, which is listed from its end.
+chain = {f"t{n}": {"run": "true", "needs": [f"t{n + 1}"]} for n in range(10_000)}
+assert verdict({**chain, "t10000": {"run": "false"}}) == "Verdict: failed (1 failed, 10000 skipped)"
+
+# 100,000 combinations are expanded, asked their condition and drawn.
+assert verdict({
+    "few": {
+        "matrix": {axis: numbers(10) for axis in "abcde"},
+        "if": " and ".join(f"matrix.a == matrix.{axis}" for axis in "bcde"),
+        "run": "true",
+    },
+}) == "Verdict: passed (10 passed, 99990 skipped)"
