@@ -19,6 +19,8 @@ pub data Matrix {
 }
 
 pub fn Pattern.matches(self, combination: [Text]) -> Bool {
+  claim result == is_match(self, combination)
+
   @choices.all(choice => {
     choice.axis < combination.size and combination[choice.axis] == choice.value
   })
@@ -26,6 +28,9 @@ pub fn Pattern.matches(self, combination: [Text]) -> Bool {
 
 // Returns each combination once. The last axis varies fastest, and the inclusions come at the end.
 pub fn Matrix.expand(self) -> List<Combination> {
+  claim result.all_distinct(combination => combination)
+  claim every combination: Combination { result.has(combination) == survives(self, combination) }
+
   candidates = Set.of(product(@axes) + @inclusions).keys()
   candidates.filter(combination => not @exclusions.any(pattern => pattern.matches(combination)))
 }
@@ -40,11 +45,42 @@ pub fn Matrix.all_axes(self) -> List<Axis> {
 
 // With no axes there's one combination, the empty one, so a plain template becomes one job.
 fn product(axes: [Axis]) -> List<Combination> {
+  claim every combination: Combination {
+    result.has(combination) == is_drawn_from(axes, combination)
+  }
+
   var combinations: List<Combination> = [[]]
-  for axis in axes { combinations = extended(combinations, axis.values) }
+  for done, axis in axes {
+    invariant every combination: Combination {
+      combinations.has(combination) == is_drawn_from(axes[..done], combination)
+    }
+
+    combinations = extended(combinations, axis.values)
+  }
+
   combinations
 }
 
 fn extended(prefixes: [Combination], values: [Text]) -> List<Combination> {
+  claim every combination: Combination {
+    result.has(combination)
+      == (combination.size > 0
+        and prefixes.has(combination[..combination.size - 1])
+        and values.has(combination[combination.size - 1]))
+  }
+
   prefixes.flat_map(prefix => values.map(value => prefix + [value]))
+}
+
+spec fn is_drawn_from(axes: [Axis], combination: [Text]) -> Bool {
+  combination.size == axes.size and every i in 0..axes.size { axes[i].values.has(combination[i]) }
+}
+
+spec fn is_match(pattern: Pattern, combination: [Text]) -> Bool {
+  every choice in pattern.choices { combination.get(choice.axis) == choice.value }
+}
+
+spec fn survives(matrix: Matrix, combination: Combination) -> Bool {
+  (is_drawn_from(matrix.axes, combination) or matrix.inclusions.has(combination))
+    and every pattern in matrix.exclusions { not is_match(pattern, combination) }
 }

@@ -23,6 +23,11 @@ pub fn Operand.mentioned(self) -> Size? {
   }
 }
 
+// Whether this operand has its value once these templates have settled.
+pub fn Operand.is_known_after(self, templates: [Size]) -> Bool {
+  @mentioned() is not some(template) or templates.has(template)
+}
+
 pub fn parse(text: Str, scope: Scope) -> Operand {
   var input = scan.new(text)
   operand = eat(edit input, scope)

@@ -25,6 +25,9 @@ pub data Template {
   // How long each job may run.
   timeout: Duration = forever,
 }
+  where condition.comparisons.all(
+    each => each.left.is_known_after(prerequisites) and each.right.is_known_after(prerequisites)
+  ) and inputs.all(input => input.value.is_known_after(prerequisites))
 
 // A variable that each of a template's jobs is given.
 pub data Input { variable: Text, value: Operand }

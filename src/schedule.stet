@@ -1,7 +1,7 @@
 // Decides which job starts when. It runs nothing itself: it's told how each job ended.
 import ./operand { Operand }
 import ./plan { Plan, When }
-import ./stage { Ending, Stage, State }
+import ./stage { Ending, Stage, State, only_advances }
 
 // A job, by the positions of its template in the plan and of its combination in the template.
 pub data JobId { stage: Size, job: Size }
@@ -14,6 +14,27 @@ pub type Schedule {
   // For each open stage, whether a job that it depends on failed, however far back.
   follows_failure: List<Bool>,
 }
+  // No job is queued or skipped, let alone started, until all of its prerequisites have settled.
+  claim every stage in @stages {
+    if stage.is_open {
+      every needed in stage.template.prerequisites { has_settled(@stages, needed) }
+    }
+  }
+
+  claim every stage in @stages {
+    stage.is_canceled == (@is_canceled and not stage.template.is_cleanup)
+  }
+  claim every method {
+    @stages.size == old @stages.size
+      and (@is_canceled or not old @is_canceled)
+      and every position, before in old @stages { only_advances(before, @stages[position]) }
+  }
+
+spec fn has_settled(stages: [Stage], position: Int) -> Bool {
+  0 <= position < stages.size
+    and stages[position].is_open
+    and every state in stages[position].states { state.is_settled }
+}
 
 pub fn Schedule.new(plan: Plan) -> Schedule {
   stages = plan.templates.map(template => Stage.new(template))
@@ -22,6 +43,19 @@ pub fn Schedule.new(plan: Plan) -> Schedule {
 
 // Marks a job that may start now as running, and returns it.
 pub fn Schedule.start_next(edit self) -> JobId? {
+  claim if result is some(id) {
+    (old self).state(id) is :waiting | :queued and @state(id) is :running
+  }
+
+  // Nothing that could start is held back.
+  claim if result is none {
+    every stage in @stages {
+      not stage.states.has(:queued)
+        and (stage.is_open
+          or any needed in stage.template.prerequisites { not has_settled(@stages, needed) })
+    }
+  }
+
   // A stage that skips all of its jobs settles at once, which can make others ready.
   while @stages.find_where(stage => @is_ready(stage)) is some(ready) { @open(ready) }
 
@@ -50,10 +84,18 @@ pub fn Schedule.state(self, id: JobId) -> State { @stages[id.stage].states[id.jo
 
 // Returns the name and the value of each input of a job that has been started.
 pub fn Schedule.inputs(self, id: JobId) -> List<(Text, Text)> {
+  require @stages[id.stage].is_open
+
   @stages[id.stage].template.inputs.map(input => (copy input.variable, @value_of(input.value, id)))
 }
 
 fn Schedule.value_of(self, operand: Operand, reader: JobId) -> Text {
+  // Conditions and inputs only see other jobs through this function.
+  proved require match operand {
+    :result(source) | :output(source, _) => has_settled(@stages, source)
+    :literal(_) | :setting(_) => true
+  }
+
   template = @stages[reader.stage].template
   job = template.jobs[reader.job]
   match operand {
@@ -69,6 +111,17 @@ pub fn Schedule.is_over(self) -> Bool { @stages.all(stage => stage.is_settled())
 
 pub fn Schedule.verdict(self) -> Verdict {
   require @is_over()
+  claim (result is :passed)
+    == (not @is_canceled and every stage in @stages {
+      every state in stage.states { state is :passed | :skipped | :tolerated }
+    })
+
+  // Only a job that isn't tolerated can fail the run.
+  claim (result is :failed) == any stage in @stages {
+    any job, state in stage.states {
+      state is :failed and not stage.template.jobs[job].is_tolerated
+    }
+  }
 
   if @stages.any(stage => stage.has_failure()) { return :failed }
   if @is_canceled { :canceled } else { :passed }
@@ -79,6 +132,11 @@ fn Schedule.is_ready(self, stage: Stage) -> Bool {
 }
 
 fn Schedule.open(edit self, position: Size) {
+  proved require position < @stages.size
+  proved require every needed in @stages[position].template.prerequisites {
+    has_settled(@stages, needed)
+  }
+
   template = @stages[position].template
   follows_failure =
     template.prerequisites.any(needed => @follows_failure[needed] or @stages[needed].has_failure())
@@ -93,6 +151,11 @@ fn Schedule.open(edit self, position: Size) {
 }
 
 fn Schedule.meets_condition(self, id: JobId) -> Bool {
+  proved require id.stage < @stages.size
+  proved require every needed in @stages[id.stage].template.prerequisites {
+    has_settled(@stages, needed)
+  }
+
   condition = @stages[id.stage].template.condition
   condition.holds(
     condition.comparisons.map(each => @value_of(each.left, id) == @value_of(each.right, id))

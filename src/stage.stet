@@ -34,6 +34,50 @@ pub type Stage {
   // No job before this position is queued.
   next: Size = 0,
 }
+  claim @states.size == @template.jobs.size and @outputs.size == @states.size
+  claim @unsettled == @states.count(state => not state.is_settled)
+  claim every state in @states { (state is :waiting) == (not @is_open) }
+  claim not (@is_canceled and @template.is_cleanup)
+  claim @next <= @states.size and (@is_open or @next == 0)
+  claim every job in 0..@next { @states[job] is not :queued }
+
+  // A tolerated job never counts as failed, and no other job is excused.
+  claim every job, state in @states {
+    if @template.jobs[job].is_tolerated { state is not :failed } else { state is not :tolerated }
+  }
+
+  // A job is only canceled with the whole run or by a sibling that counts as failed, and a cleanup
+  // job never is.
+  claim every state in @states {
+    if state is :stopping | :canceled {
+      not @template.is_cleanup and (@is_canceled or (@template.fail_fast and @states.has(:failed)))
+    }
+  }
+
+  // Once the run is canceled, no job can start, and those that had are being stopped.
+  claim if @is_canceled {
+    every state in @states { state is not :queued | :running }
+  }
+  claim every method { only_advances(old self, self) }
+
+// No job goes back to an earlier state, and one that has settled keeps its outcome.
+pub spec fn only_advances(before: Stage, after: Stage) -> Bool {
+  identical(after.template, before.template)
+    and (after.is_open or not before.is_open)
+    and every job, state in before.states {
+      after.states[job] == state or progress(after.states[job]) > progress(state)
+    }
+}
+
+spec fn progress(state: State) -> Int {
+  match state {
+    :waiting => 0
+    :queued => 1
+    :running => 2
+    :stopping => 3
+    :passed | :failed | :tolerated | :skipped | :canceled => 4
+  }
+}
 
 pub fn Stage.new(take template: Template) -> Stage {
   count = template.jobs.size
@@ -46,7 +90,11 @@ pub fn Stage.new(take template: Template) -> Stage {
 }
 
 // A template with no jobs has to be opened too, so that it doesn't settle before its prerequisites.
-pub fn Stage.is_settled(self) -> Bool { @is_open and @unsettled == 0 }
+pub fn Stage.is_settled(self) -> Bool {
+  claim result == (@is_open and every state in @states { state.is_settled })
+
+  @is_open and @unsettled == 0
+}
 
 pub fn Stage.has_failure(self) -> Bool { @states.has(:failed) }
 
@@ -72,6 +120,9 @@ pub fn Stage.output(self, name: Str, wanted: Pattern) -> Text {
 // Queues the jobs that should run, and skips the others.
 pub fn Stage.open(edit self, should_run: [Bool]) {
   require not @is_open and should_run.size == @states.size
+  claim if not @is_canceled {
+    every job, runs in should_run { (@states[job] is :queued) == runs }
+  }
 
   @states = should_run.map(runs => opening_state(@is_canceled, runs))
   @is_open = true
@@ -86,6 +137,14 @@ table opening_state(is_canceled: Bool, should_run: Bool) -> State {
 
 // Marks the first queued job as running, and returns its position.
 pub fn Stage.start_next(edit self) -> Size? {
+  claim if result is some(job) {
+    job < @states.size
+      and (old @states)[job] is :queued
+      and @states == (old @states).with_item_at(job, :running)
+  } else {
+    @states == old @states and not @states.has(:queued)
+  }
+
   if not @is_open { return none }
   while @next < @states.size {
     job = @next
@@ -101,12 +160,21 @@ pub fn Stage.start_next(edit self) -> Size? {
 
 pub fn Stage.finish(edit self, job: Size, ending: Ending, take outputs: Map<Text, Text>) {
   require job < @states.size and @states[job] is :running | :stopping
+  claim @states[job].is_settled and (@states[job] is :passed) == (ending is :succeeded)
+  claim if ending is :failed { @states[job] is :failed | :tolerated }
+
+  // However a tolerated job ends, its siblings are left as they were.
+  claim if @template.jobs[job].is_tolerated {
+    every sibling, state in old @states { sibling == job or @states[sibling] == state }
+  }
 
   state = final_state(ending, @states[job], @template.jobs[job].is_tolerated)
   @states[job] = state
   @outputs[job] = outputs
   @unsettled -= 1
-  if state is :failed and @template.fail_fast and not @template.is_cleanup { @cancel_unsettled() }
+  if state is :failed and @template.fail_fast and not @template.is_cleanup {
+    cancel_unsettled(edit @states, edit @unsettled)
+  }
 }
 
 // A command that ended by itself keeps its own outcome, even if it was about to be stopped.
@@ -121,12 +189,12 @@ table final_state(ending: Ending, state: State, is_tolerated: Bool) -> State {
 pub fn Stage.cancel(edit self) {
   if @template.is_cleanup { return }
   @is_canceled = true
-  if @is_open { @cancel_unsettled() }
+  if @is_open { cancel_unsettled(edit @states, edit @unsettled) }
 }
 
-fn Stage.cancel_unsettled(edit self) {
-  @states = @states.map(state => after_cancel(state))
-  @unsettled = @states.count(state => not state.is_settled)
+fn cancel_unsettled(edit states: List<State>, edit unsettled: Size) {
+  states = states.map(state => after_cancel(state))
+  unsettled = states.count(state => not state.is_settled)
 }
 
 fn after_cancel(state: State) -> State {
