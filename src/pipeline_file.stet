@@ -1,4 +1,4 @@
-// Reads a pipeline's JSON into a Plan. Every mistake is found here, before any job has started.
+// Reads a pipeline's JSON into a Plan. A file with a mistake is refused before any job starts.
 import graph { Graph }
 import json { Node }
 import scan

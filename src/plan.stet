@@ -25,6 +25,7 @@ pub data Template {
   // How long each job may run.
   timeout: Duration = forever,
 }
+  // The prerequisites include every template that's mentioned.
   where condition.comparisons.all(
     each => each.left.is_known_after(prerequisites) and each.right.is_known_after(prerequisites)
   ) and inputs.all(input => input.value.is_known_after(prerequisites))

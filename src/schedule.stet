@@ -29,6 +29,7 @@ pub type Schedule {
       and (@is_canceled or not old @is_canceled)
       and every position, before in old @stages { only_advances(before, @stages[position]) }
   }
+  claim every method except [cancel] { @is_canceled == old @is_canceled }
 
 spec fn has_settled(stages: [Stage], position: Int) -> Bool {
   0 <= position < stages.size
@@ -37,6 +38,11 @@ spec fn has_settled(stages: [Stage], position: Int) -> Bool {
 }
 
 pub fn Schedule.new(plan: Plan) -> Schedule {
+  claim not result.is_canceled and result.stages.size == plan.templates.size
+  claim every position, stage in result.stages {
+    identical(stage.template, plan.templates[position])
+  }
+
   stages = plan.templates.map(template => Stage.new(template))
   Schedule { follows_failure: List.filled(stages.size, false), stages }
 }
@@ -72,10 +78,14 @@ pub fn Schedule.finish(
   ending: Ending,
   take outputs: Map<Text, Text> = Map(),
 ) {
+  claim (@state(id) is :passed) == (ending is :succeeded)
+
   @stages[id.stage].finish(id.job, ending, outputs)
 }
 
 pub fn Schedule.cancel(edit self) {
+  claim @is_canceled
+
   @is_canceled = true
   for edit stage in @stages { stage.cancel() }
 }
