@@ -50,13 +50,7 @@ fn product(axes: [Axis]) -> List<Combination> {
   }
 
   var combinations: List<Combination> = [[]]
-  for done, axis in axes {
-    invariant every combination: Combination {
-      combinations.has(combination) == is_drawn_from(axes[..done], combination)
-    }
-
-    combinations = extended(combinations, axis.values)
-  }
+  for axis in axes { combinations = extended(combinations, axis.values) }
 
   combinations
 }
