@@ -17,3 +17,25 @@
 4. A condition is evaluated only after every job that it mentions has settled.
 5. Canceling a run starts no more ordinary jobs, and never stops or drops a cleanup job.
 6. The run passes only if it wasn't canceled, and every job passed, was skipped or was tolerated.
+
+## Other rules that a user would notice
+- A value that's listed twice, or included again, still gives one job. Values are text, so `1` and `"1"` are
+  the same, and `3.10` stays `3.10`.
+- A template with no combinations left counts as skipped, so what needs its success is skipped too.
+- Being canceled isn't a failure, so it doesn't set off a cleanup job whose `when` is `failure`.
+- A cleanup job that fails fails the run, unless it's tolerated. A run that both failed and was canceled has
+  the verdict "failed", and still ends by its signal.
+- When slots are scarce, templates go in the order of the file. Cleanup jobs count toward `--jobs` too.
+- Likely typos are refused before anything runs: an unknown field, template or setting, an empty pattern, a
+  value that a setting or a result never has, and a cycle. An output's name can't be checked in advance.
+- Names of templates and outputs have letters, digits, `_` and `-`, and no template is named `matrix`.
+  Settings have `a` to `z`, digits and `_`, and their values have no control characters. An input's name
+  can't begin with `MATRIX_`. A condition nests at most 1,000 deep.
+- `::output` lines count only on standard output, and aren't shown. The last value wins, and outputs are kept
+  even if the job then fails or is canceled. A malformed one, or one that isn't UTF-8 or has a NUL, fails the job.
+- An input that's too long for the system's variables (128 KB on Linux) fails the job that was to get it.
+- A job has no standard input, and fails if it reads the terminal. What it leaves running is killed when it
+  ends, so it can't start a server for a later job.
+- If standard error is closed, the run goes on. If its reader stalls, the run waits, and so do its timeouts
+  and any cancellation.
+- All combinations are held in memory, before the exclusions. A million take about 700 MB.

@@ -49,6 +49,10 @@ echo '{"templates": {"stop": {"run": "false; touch reached"}}}' > stop.json
 expect_exit 1 "$PROGRAM" stop.json
 [ ! -e reached ]
 
+expect_exit 0 "$PROGRAM" --jobs 8 "$(dirname "$0")/../examples/release.json"
+expect_text err '[publish] | publishing 1.4.0'
+expect_text out 'Verdict: passed (8 passed, 1 tolerated, 1 skipped)'
+
 expect_exit 2 "$PROGRAM" missing
 expect_text err 'no such file or folder'
 
