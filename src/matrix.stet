@@ -70,11 +70,11 @@ spec fn is_drawn_from(axes: [Axis], combination: [Text]) -> Bool {
   combination.size == axes.size and every i in 0..axes.size { axes[i].values.has(combination[i]) }
 }
 
-spec fn is_match(pattern: Pattern, combination: [Text]) -> Bool {
+pub spec fn is_match(pattern: Pattern, combination: [Text]) -> Bool {
   every choice in pattern.choices { combination.get(choice.axis) == choice.value }
 }
 
-spec fn survives(matrix: Matrix, combination: Combination) -> Bool {
+pub spec fn survives(matrix: Matrix, combination: Combination) -> Bool {
   (is_drawn_from(matrix.axes, combination) or matrix.inclusions.has(combination))
     and every pattern in matrix.exclusions { not is_match(pattern, combination) }
 }

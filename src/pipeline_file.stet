@@ -5,7 +5,7 @@ import scan
 import ./condition { Condition }
 import ./matrix { Axis, Choice, Combination, Matrix, Pattern }
 import ./operand { Scope }
-import ./plan { Input, Job, Plan, Template, When }
+import ./plan { Input, Plan, Template, When, are_jobs_of }
 
 // A mistake in the file, and where it is, as in "templates.test.exclude[0].os".
 pub data Mistake { place: Text, message: Text }
@@ -38,9 +38,23 @@ fn place_of(error: json.Error, source: [u8]) -> Text {
 
 fn mistake(node: Node, message: Str) -> Mistake { Mistake { place: node.error("").path, message } }
 
+// The template's jobs come from the matrix and the `tolerate` patterns that are read from this
+// node.
+spec fn has_jobs_of(template: Template, node: Node) -> Bool {
+  read_matrix(node) returns matrix
+    and read_tolerated(node.at("tolerate"), matrix.all_axes()) returns tolerated
+    and are_jobs_of(template.jobs, matrix, tolerated)
+}
+
 fn read_plan(root: Node) -> Plan {
+  claim if succeeds {
+    result.templates.size == members_of(root).size and every position, member in members_of(root) {
+      has_jobs_of(result.templates[position], member.value)
+    }
+  }
+
   root.deny_unknown_names(["templates"])
-  members = root.at("templates").entries().list()
+  members = members_of(root)
   if members.is_empty() { fail mistake(root.at("templates"), "can't be empty") }
   var positions = Positions()
   for position, member in members { positions[member.name] = position }
@@ -49,6 +63,8 @@ fn read_plan(root: Node) -> Plan {
   refuse_cycles(templates)
   Plan { templates }
 }
+
+fn members_of(root: Node) -> List<json.Member> { root.at("templates").entries().list() }
 
 fn refuse_cycles(templates: [Template]) {
   needs = Graph.of(templates, (edit edges, template) => {
@@ -65,6 +81,8 @@ fn refuse_cycles(templates: [Template]) {
 }
 
 fn read_template(name: Str, node: Node, positions: Positions) -> Template {
+  claim if succeeds { has_jobs_of(result, node) }
+
   if not plan.is_name(name) {
     fail mistake(node, "a name can only have letters, digits, _ and -")
   }
@@ -96,10 +114,7 @@ fn read_template(name: Str, node: Node, positions: Positions) -> Template {
     name,
     command: read_code(node.at("run")),
     axes,
-    jobs: matrix.expand().map(values => Job {
-      values,
-      is_tolerated: tolerated.any(pattern => pattern.matches(values)),
-    }),
+    jobs: plan.jobs_of(matrix, tolerated),
     prerequisites: needed + mentioned,
     inputs,
     when,

@@ -90,6 +90,15 @@ test "all of a template's jobs can be tolerated, or just some" {
   expect field_refusal(`"tolerate": "yes"`) == "tolerate: must be a Boolean or a list"
 }
 
+test "a job is tolerated if it has all the settings of any one pattern, even an included job" {
+  template = template_with(
+    `"matrix": {"os": ["a", "b"], "v": [1, 2]}, "include": [{"os": "c", "v": 2}], `
+      + `"tolerate": [{"v": 2, "os": "a"}, {"os": "c"}]`
+  )
+  expect template.jobs.filter(job => job.is_tolerated).map(job => job.values.join(""))
+    == ["a2", "c2"]
+}
+
 test "a cleanup job always runs unless it says otherwise, and can't fail fast" {
   expect template_with(`"cleanup": true`).when == :always
   expect template_with(`"cleanup": true, "when": "failure"`).when == :failure

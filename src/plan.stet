@@ -1,6 +1,6 @@
 // What a pipeline asks for, once its file has been read and its matrices expanded.
 import ./condition { Condition }
-import ./matrix { Axis, Choice, Combination, Pattern }
+import ./matrix { Axis, Choice, Combination, Matrix, Pattern, is_match, survives }
 import ./operand { Operand }
 
 pub data Plan { templates: List<Template> }
@@ -37,6 +37,25 @@ pub data Input { variable: Text, value: Operand }
 pub type When = success | failure | always
 
 pub data Job { values: Combination = [], is_tolerated: Bool = false }
+
+pub fn jobs_of(matrix: Matrix, tolerated: [Pattern]) -> List<Job> {
+  claim are_jobs_of(result, matrix, tolerated)
+
+  matrix.expand()
+    .map(values => Job { values, is_tolerated: tolerated.any(pattern => pattern.matches(values)) })
+}
+
+// Each combination that survives is exactly one job, and nothing else is one. A job is tolerated
+// exactly when one of the patterns matches it.
+pub spec fn are_jobs_of(jobs: [Job], matrix: Matrix, tolerated: [Pattern]) -> Bool {
+  jobs.all_distinct(job => job.values)
+    and every combination: Combination {
+      survives(matrix, combination) == any job in jobs { job.values == combination }
+    }
+    and every job in jobs {
+      job.is_tolerated == any pattern in tolerated { is_match(pattern, job.values) }
+    }
+}
 
 // Returns the job's settings, as in ["os=linux", "python=3.12"].
 pub fn Template.settings(self, job: Job) -> List<Text> {
