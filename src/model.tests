@@ -1,0 +1,405 @@
+// A slow model of the README's rules, which shares no logic with the program. Each generated
+// pipeline is written as a file, so the comparison covers reading it too.
+import json
+import ./pipeline_file
+import ./plan { Plan, Template, When }
+import ./schedule { JobId, Schedule, Verdict }
+import ./stage { Ending, Result, State }
+
+// Settings and outputs have the same two values, so that they're often equal.
+type Word = x | y
+type Output = a | b
+type Axes = plain | os | cpu | os_cpu | cpu_os
+type Role = ordinary | tolerated | excluded
+
+// One combination, and the value that its job gives each Output.
+data Cell { role: Role, outputs: [Word?; 2] }
+
+// A template that's read is only named in the inputs, which take its result and all its outputs.
+type Link = unrelated | needed | is_read
+
+// Each u8 picks one of the template's settings, or one of the templates before it.
+type Term = word(Word) | setting(u8) | output(u8, Output)
+
+type Question =
+  | output_is(u8, Output, Term)
+  | output_is_set(u8, Output)
+  | result_is(u8, Result)
+  | differ(Term, Term)
+  | neither(Question, Question)
+  | both(Question, Question)
+
+data Shape {
+  axes: Axes,
+  cells: [Cell; 4],
+  links: [Link; 4],  // one for each of the templates before it
+  when: When?,
+  condition: Question?,
+  fail_fast: Bool,
+  is_cleanup: Bool,
+}
+
+data ModelJob { settings: List<(Text, Word)>, cell: Cell }
+
+fn Shape.axis_names(self) -> List<Text> {
+  if @axes is :plain { [] } else { @axes.name.split('_').map(name => copy name) }
+}
+
+fn Shape.combinations(self) -> List<ModelJob> {
+  names = @axis_names()
+  rows: List<List<Word>> = match names.size {
+    0 => [[]]
+    1 => [[:x], [:y]]
+    else => [[:x, :x], [:x, :y], [:y, :x], [:y, :y]]
+  }
+
+  List.filled_by(rows.size, row => ModelJob {
+    settings: List.filled_by(names.size, axis => (copy names[axis], rows[row][axis])),
+    cell: @cells[row],
+  })
+}
+
+// No pattern can exclude the job of a template that has no settings.
+fn Shape.jobs(self) -> List<ModelJob> {
+  @combinations().filter(job => @axes is :plain or job.cell.role is not :excluded)
+}
+
+fn Shape.runs_on(self) -> When {
+  @when else if @is_cleanup { When.always } else { When.success }
+}
+
+// Returns the condition, unless the file would be refused with it.
+fn Shape.question(self, position: Size) -> Question? {
+  question = try @condition
+  if position == 0 or (@runs_on() is :success and question.asks_result()) { return none }
+  question
+}
+
+fn Question.asks_result(self) -> Bool {
+  match self {
+    :neither(left, right) | :both(left, right) => left.asks_result() or right.asks_result()
+    else => self is :result_is(_, _)
+  }
+}
+
+// ## Writing the file
+
+fn Term.written(self, shape: Shape, position: Size) -> Text {
+  names = shape.axis_names()
+  match self {
+    :word(word) => "'{word.name}'"
+    :setting(_) if names.is_empty() => "'x'"
+    :setting(pick) => "matrix.{names[Int(pick) % names.size]}"
+    :output(pick, output) => "t{Int(pick) % position}.outputs.{output.name}"
+  }
+}
+
+fn Question.written(self, shape: Shape, position: Size) -> Text {
+  match self {
+    :output_is(pick, output, term) =>
+      "t{Int(pick) % position}.outputs.{output.name} == {term.written(shape, position)}"
+    :output_is_set(pick, output) => "'' != t{Int(pick) % position}.outputs.{output.name}"
+    :result_is(pick, result) => "t{Int(pick) % position}.result == '{result.name}'"
+    :differ(left, right) => "{left.written(shape, position)} != {right.written(shape, position)}"
+    :neither(left, right) =>
+      "not ({left.written(shape, position)} or {right.written(shape, position)})"
+    :both(left, right) => "{left.written(shape, position)} and {right.written(shape, position)}"
+  }
+}
+
+fn object(fields: [(Text, Text)]) -> Text {
+  "\{" + fields.map(((name, value)) => "{json.quote(name)}: {value}").join(", ") + "}"
+}
+
+fn Shape.patterns(self, role: Role) -> Text {
+  patterns = @combinations()
+    .filter(job => job.cell.role == role)
+    .map(job => object(job.settings.map(((name, word)) => (copy name, json.quote(word.name)))))
+  "[{patterns.join(", ")}]"
+}
+
+fn Shape.written(self, position: Size) -> Text {
+  var needs = List<Text>(), inputs = List<(Text, Text)>()
+  for source, link in @links[..position] {
+    if link is :needed { needs.push("\"t{source}\"") }
+    if link is not :is_read { continue }
+    inputs.push(("result{source}", "\"t{source}.result\""))
+    for output in Output.all {
+      inputs.push(("{output.name}{source}", "\"t{source}.outputs.{output.name}\""))
+    }
+  }
+
+  var fields: List<(Text, Text)> = [
+    ("run", `"true"`),
+    ("needs", "[{needs.join(", ")}]"),
+    ("inputs", object(inputs)),
+  ]
+  if @axes is :plain {
+    fields.push(("tolerate", "{@cells[0].role is :tolerated}"))
+  } else {
+    fields.push(("matrix", object(@axis_names().map(name => (copy name, copy `["x", "y"]`)))))
+    fields.push(("exclude", @patterns(:excluded)))
+    fields.push(("tolerate", @patterns(:tolerated)))
+  }
+
+  if @when is some(when) { fields.push(("when", json.quote(when.name))) }
+  if @question(position) is some(question) {
+    fields.push(("if", json.quote(question.written(self, position))))
+  }
+
+  if @is_cleanup { fields.push(("cleanup", "true")) }
+  if not @fail_fast { fields.push(("fail_fast", "false")) }
+  object(fields)
+}
+
+// ## The model
+
+// Its templates are in the order of the shapes. With `is_reversed`, the file has them the other way
+// round, so that they need those that come after them. A template has no states until it has been
+// decided which of its jobs run.
+type Model {
+  shapes: List<Shape>,
+  is_reversed: Bool,
+  states: List<List<State>?>,
+  ended: List<JobId> = [],
+  is_canceled: Bool = false,
+}
+
+// Turns a position among the shapes into one in the file, or back.
+fn Model.place(self, position: Size) -> Size {
+  if @is_reversed { @shapes.size - 1 - position } else { position }
+}
+
+fn Model.in_file(self, id: JobId) -> JobId { JobId { stage: @place(id.stage), job: id.job } }
+
+fn Model.read_plan(self) -> Plan {
+  members = List.filled_by(@shapes.size, at => {
+    ("t{@place(at)}", @shapes[@place(at)].written(@place(at)))
+  })
+
+  templates = pipeline_file.parse(object([("templates", object(members))])).templates
+
+  // A file can't ask cleanup jobs to fail fast, but the schedule mustn't rely on that.
+  Plan {
+    templates: List.filled_by(templates.size, at => {
+      shape = @shapes[@place(at)]
+      fail_fast = templates[at].fail_fast or (shape.is_cleanup and shape.fail_fast)
+      Template { ..templates[at], fail_fast }
+    }),
+  }
+}
+
+fn Model.prerequisites(self, position: Size) -> List<Size> {
+  shape = @shapes[position]
+  condition = shape.question(position).map(question => question.written(shape, position)) else ""
+  var found = List<Size>()
+  for source, link in shape.links[..position] {
+    if link is not :unrelated or condition.contains("t{source}.") { found.push(source) }
+  }
+
+  found
+}
+
+fn Model.has(self, position: Size, wanted: [State]) -> Bool {
+  @states[position] is some(states) and states.any(state => wanted.has(state))
+}
+
+fn Model.is_done(self, position: Size) -> Bool {
+  @states[position] is not none and not @has(position, [:queued, :running, :stopping])
+}
+
+fn Model.has_failed_ancestor(self, position: Size) -> Bool {
+  @prerequisites(position).any(needed => @has(needed, [:failed]) or @has_failed_ancestor(needed))
+}
+
+fn Model.result(self, position: Size) -> Result {
+  if @has(position, [:failed]) { return :failed }
+  if @has(position, [:canceled]) { return :canceled }
+  if @has(position, [:passed, :tolerated]) { :passed } else { :skipped }
+}
+
+fn Model.job(self, id: JobId) -> ModelJob { @shapes[id.stage].jobs()[id.job] }
+
+fn Model.output(self, source: Size, output: Output, reader: JobId) -> Text {
+  own = @job(reader).settings
+  var lines = List<Text>()
+  for position, job in @shapes[source].jobs() {
+    disagrees =
+      job.settings.any(theirs => own.any(ours => ours.0 == theirs.0 and ours.1 != theirs.1))
+    if disagrees or not @ended.has(JobId { stage: source, job: position }) { continue }
+    if job.cell.outputs[Int(output)] is some(word) { lines.push_unique(word.name) }
+  }
+
+  lines.join("\n")
+}
+
+fn Model.value(self, term: Term, reader: JobId) -> Text {
+  settings = @job(reader).settings
+  match term {
+    :word(word) => word.name
+    :setting(_) if settings.is_empty() => "x"
+    :setting(pick) => settings[Int(pick) % settings.size].1.name
+    :output(pick, output) => @output(Int(pick) % reader.stage, output, reader)
+  }
+}
+
+fn Model.answer(self, question: Question, reader: JobId) -> Bool {
+  match question {
+    :output_is(pick, output, term) => @value(:output(pick, output), reader) == @value(term, reader)
+    :output_is_set(pick, output) => not @value(:output(pick, output), reader).is_empty()
+    :result_is(pick, result) => @result(Int(pick) % reader.stage) == result
+    :differ(left, right) => @value(left, reader) != @value(right, reader)
+    :neither(left, right) => not @answer(left, reader) and not @answer(right, reader)
+    :both(left, right) => @answer(left, reader) and @answer(right, reader)
+  }
+}
+
+fn Model.inputs(self, reader: JobId) -> List<(Text, Text)> {
+  var inputs = List<(Text, Text)>()
+  for source, link in @shapes[reader.stage].links[..reader.stage] {
+    if link is not :is_read { continue }
+    inputs.push(("result{source}", @result(source).name))
+    for output in Output.all {
+      inputs.push(("{output.name}{source}", @output(source, output, reader)))
+    }
+  }
+
+  inputs
+}
+
+fn Model.first_state(self, id: JobId) -> State {
+  shape = @shapes[id.stage]
+  if @is_canceled and not shape.is_cleanup { return :canceled }
+  all_passed = @prerequisites(id.stage).all(needed => @result(needed) is :passed)
+  runs = match shape.runs_on() {
+    :success => all_passed and not @has_failed_ancestor(id.stage)
+    :failure => @has_failed_ancestor(id.stage)
+    :always => true
+  }
+
+  is_met = shape.question(id.stage) is not some(question) or @answer(question, id)
+  if runs and is_met { :queued } else { :skipped }
+}
+
+// They're in the order of the file.
+fn Model.jobs_in(self, wanted: [State]) -> List<JobId> {
+  var found = List<JobId>()
+  for at in 0..@shapes.size {
+    states = @states[@place(at)] else continue
+    for job, state in states {
+      if wanted.has(state) { found.push(JobId { stage: @place(at), job }) }
+    }
+  }
+
+  found
+}
+
+fn Model.set(edit self, id: JobId, state: State) {
+  if edit @states[id.stage] is some(states) { states[id.job] = state }
+}
+
+fn Model.start(edit self) -> JobId? {
+  for stage in 0..@shapes.size {
+    if @states[stage] is none and @prerequisites(stage).all(needed => @is_done(needed)) {
+      count = @shapes[stage].jobs().size
+      @states[stage] = List.filled_by(count, job => @first_state(JobId { stage, job }))
+    }
+  }
+
+  id = try @jobs_in([:queued]).first()
+  @set(id, :running)
+  id
+}
+
+fn Model.cancel_template(edit self, position: Size) {
+  if @shapes[position].is_cleanup { return }
+  for (from, to) in [(State.queued, State.canceled), (:running, :stopping)] {
+    for id in @jobs_in([from]) {
+      if id.stage == position { @set(id, to) }
+    }
+  }
+}
+
+fn Model.finish(edit self, id: JobId, ending: Ending) {
+  @ended.push(id)
+  if ending is :succeeded { return @set(id, :passed) }
+  if ending is :stopped and @jobs_in([:stopping]).has(id) { return @set(id, :canceled) }
+  if @job(id).cell.role is :tolerated { return @set(id, :tolerated) }
+  @set(id, :failed)
+  if @shapes[id.stage].fail_fast { @cancel_template(id.stage) }
+}
+
+// ## The comparison
+
+type Step = start | finish(choice: u8, Ending) | cancel
+
+fn Cell.output_map(self) -> Map<Text, Text> {
+  var outputs = Map<Text, Text>()
+  for output in Output.all {
+    if @outputs[Int(output)] is some(word) { outputs[output.name] = word.name }
+  }
+
+  outputs
+}
+
+fn take_step(edit schedule: Schedule, edit model: Model, step: Step) {
+  match step {
+    :start => {
+      started = model.start()
+      expect schedule.start_next() == started.map(id => model.in_file(id))
+      if started is some(id) {
+        expect schedule.inputs(model.in_file(id)) == model.inputs(id)
+      }
+    }
+    :finish(choice, ending) => {
+      active = model.jobs_in([:running, :stopping])
+      if active.is_empty() { return }
+      id = active[Int(choice) % active.size]
+      schedule.finish(model.in_file(id), ending, model.job(id).cell.output_map())
+      model.finish(id, ending)
+    }
+    :cancel => {
+      schedule.cancel()
+      model.is_canceled = true
+      for position in 0..model.shapes.size { model.cancel_template(position) }
+    }
+  }
+
+  for position, states in model.states {
+    stage = schedule.stages[model.place(position)]
+    expect stage.states == (states else List.filled(stage.states.size, State.waiting))
+  }
+}
+
+test "agrees with the model in any order of events, and every job settles" (
+  shapes: [Shape; 5],
+  is_reversed: Bool,
+  endings: List<(u8, Ending, Bool)>,
+  cancel_at: u8?,
+) {
+  var model = Model { shapes: copy shapes[..], is_reversed, states: shapes.map(_ => none) }
+  var schedule = Schedule.new(model.read_plan())
+
+  // There are at most 20 jobs, and each round ends one if any can run.
+  for round in 0..21 {
+    (choice, ending, starts_two) = endings.get(round) else (0, :succeeded, true)
+    take_step(edit schedule, edit model, :start)
+    if starts_two { take_step(edit schedule, edit model, :start) }
+    if cancel_at is some(at) and Int(at) % 21 == round {
+      take_step(edit schedule, edit model, :cancel)
+    }
+
+    take_step(edit schedule, edit model, :finish(choice, ending))
+  }
+
+  expect schedule.is_over()
+  expected: Verdict = if not model.jobs_in([:failed]).is_empty() {
+    :failed
+  } else if model.is_canceled {
+    :canceled
+  } else {
+    :passed
+  }
+
+  expect schedule.verdict() == expected
+}
