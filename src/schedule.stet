@@ -1,7 +1,7 @@
 // Decides which job starts when. It runs nothing itself: it's told how each job ended.
 import ./operand { Operand }
 import ./plan { Plan, When }
-import ./stage { Ending, Stage, State, only_advances }
+import ./stage { Ending, Stage, State, only_advances, siblings_follow }
 
 // A job, by the positions of its template in the plan and of its combination in the template.
 pub data JobId { stage: Size, job: Size }
@@ -79,6 +79,12 @@ pub fn Schedule.finish(
   take outputs: Map<Text, Text> = Map(),
 ) {
   claim (@state(id) is :passed) == (ending is :succeeded)
+  claim @state(id).is_settled
+  claim if ending is :failed { @state(id) is :failed | :tolerated }
+  claim siblings_follow((old @stages)[id.stage], @stages[id.stage], id.job)
+  claim every position, before in old @stages {
+    position == id.stage or identical(@stages[position], before)
+  }
 
   @stages[id.stage].finish(id.job, ending, outputs)
 }

@@ -54,10 +54,12 @@ pub type Stage {
     }
   }
 
-  // Once the run is canceled, no job can start, and those that had are being stopped.
-  claim if @is_canceled {
-    every state in @states { state is not :queued | :running }
-  }
+  // Once the run is canceled, or a sibling has failed under `fail_fast`, no job can start, and
+  // those that had are being stopped.
+  claim if @is_canceled
+      or (@template.fail_fast and not @template.is_cleanup and @states.has(:failed)) {
+        every state in @states { state is not :queued | :running }
+      }
   claim every method { only_advances(old self, self) }
 
 // No job goes back to an earlier state, and one that has settled keeps its outcome.
@@ -99,9 +101,18 @@ pub fn Stage.is_settled(self) -> Bool {
 pub fn Stage.has_failure(self) -> Bool { @states.has(:failed) }
 
 pub fn Stage.result(self) -> Result {
+  claim if @is_settled() { result == result_of(@states) }
+
   if @has_failure() { return :failed }
   if @states.has(:canceled) { return :canceled }
   if @states.all(state => state is :skipped) { :skipped } else { :passed }
+}
+
+// A tolerated failure counts as passed.
+pub spec fn result_of(states: [State]) -> Result {
+  if states.has(:failed) { return :failed }
+  if states.has(:canceled) { return :canceled }
+  if states.has(:passed) or states.has(:tolerated) { :passed } else { :skipped }
 }
 
 // Returns the different values that the matching jobs gave this output, one to a line. They're in
@@ -168,12 +179,30 @@ pub fn Stage.finish(edit self, job: Size, ending: Ending, take outputs: Map<Text
     every sibling, state in old @states { sibling == job or @states[sibling] == state }
   }
 
+  claim siblings_follow(old self, self, job)
+
   state = final_state(ending, @states[job], @template.jobs[job].is_tolerated)
   @states[job] = state
   @outputs[job] = outputs
   @unsettled -= 1
   if state is :failed and @template.fail_fast and not @template.is_cleanup {
     cancel_unsettled(edit @states, edit @unsettled)
+  }
+}
+
+// When this job fails under `fail_fast`, its queued siblings are canceled and its running ones are
+// told to stop. Any other end leaves them alone.
+pub spec fn siblings_follow(before: Stage, after: Stage, job: Int) -> Bool {
+  cancels = after.states.get(job) == State.failed
+    and before.template.fail_fast
+    and not before.template.is_cleanup
+  after.states.size == before.states.size and every sibling, state in before.states {
+    sibling == job
+      or after.states[sibling] == match state {
+        :queued if cancels => State.canceled
+        :running if cancels => State.stopping
+        else => state
+      }
   }
 }
 
