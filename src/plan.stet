@@ -28,7 +28,11 @@ pub data Template {
   // The prerequisites include every template that's mentioned.
   where condition.comparisons.all(
     each => each.left.is_known_after(prerequisites) and each.right.is_known_after(prerequisites)
-  ) and inputs.all(input => input.value.is_known_after(prerequisites))
+  )
+    and inputs.all(input => input.value.is_known_after(prerequisites))
+    // No two axes have the same name, and each job has a value for each.
+    and Set.of(axes.map(axis => copy axis.name)).size == axes.size
+    and jobs.all(job => job.values.size == axes.size)
 
 // A variable that each of a template's jobs is given.
 pub data Input { variable: Text, value: Operand }
@@ -70,6 +74,8 @@ pub fn Template.label(self, job: Job) -> Text {
 // Picks out this template's jobs that agree with another template's job on each axis that both
 // have.
 pub fn Template.agreeing_with(self, other: Template, job: Job) -> Pattern {
+  claim every own in @jobs { is_match(result, own.values) == agree(self, own, other, job) }
+
   var choices = List<Choice>()
   for position, axis in @axes {
     shared = other.axes.find_where(each => each.name == axis.name) else continue
@@ -77,6 +83,15 @@ pub fn Template.agreeing_with(self, other: Template, job: Job) -> Pattern {
   }
 
   Pattern { choices }
+}
+
+// Whether two jobs have the same value for each setting that both have.
+pub spec fn agree(template: Template, job: Job, other: Template, other_job: Job) -> Bool {
+  every i, axis in template.axes {
+    every j, other_axis in other.axes {
+      if axis.name == other_axis.name { job.values.get(i) == other_job.values.get(j) }
+    }
+  }
 }
 
 pub const name_letters = ascii_set_where(c => c.is_letter() or c.is_digit() or c is '_' | '-')

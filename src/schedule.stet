@@ -1,7 +1,8 @@
 // Decides which job starts when. It runs nothing itself: it's told how each job ended.
 import ./operand { Operand }
 import ./plan { Plan, When }
-import ./stage { Ending, Stage, State, only_advances, siblings_follow }
+import ./rules { operand_value }
+import ./stage { Ending, Stage, State, is_unmoved, only_advances, siblings_follow }
 
 // A job, by the positions of its template in the plan and of its combination in the template.
 pub data JobId { stage: Size, job: Size }
@@ -25,9 +26,7 @@ pub type Schedule {
     stage.is_canceled == (@is_canceled and not stage.template.is_cleanup)
   }
   claim every method {
-    @stages.size == old @stages.size
-      and (@is_canceled or not old @is_canceled)
-      and every position, before in old @stages { only_advances(before, @stages[position]) }
+    all_advance(old @stages, @stages) and (@is_canceled or not old @is_canceled)
   }
   claim every method except [cancel] { @is_canceled == old @is_canceled }
 
@@ -35,6 +34,18 @@ spec fn has_settled(stages: [Stage], position: Int) -> Bool {
   0 <= position < stages.size
     and stages[position].is_open
     and every state in stages[position].states { state.is_settled }
+}
+
+spec fn all_advance(before: [Stage], after: [Stage]) -> Bool {
+  after.size == before.size
+    and every position, stage in before { only_advances(stage, after[position]) }
+}
+
+// Each stage that isn't open has a prerequisite to wait for.
+spec fn none_is_ready(stages: [Stage]) -> Bool {
+  every stage in stages {
+    stage.is_open or any needed in stage.template.prerequisites { not has_settled(stages, needed) }
+  }
 }
 
 pub fn Schedule.new(plan: Plan) -> Schedule {
@@ -55,17 +66,38 @@ pub fn Schedule.start_next(edit self) -> JobId? {
 
   // Nothing that could start is held back.
   claim if result is none {
-    every stage in @stages {
-      not stage.states.has(:queued)
-        and (stage.is_open
-          or any needed in stage.template.prerequisites { not has_settled(@stages, needed) })
+    none_is_ready(@stages) and every stage in @stages { not stage.states.has(:queued) }
+  }
+
+  @open_ready_stages()
+  @start_first_queued()
+}
+
+fn Schedule.open_ready_stages(edit self) {
+  claim none_is_ready(@stages)
+
+  // A stage that skips all of its jobs settles at once, which can make others ready.
+  while @stages.find_where(stage => @is_ready(stage)) is some(ready) {
+    invariant all_advance(old @stages, @stages)
+
+    @open(ready)
+  }
+}
+
+fn Schedule.start_first_queued(edit self) -> JobId? {
+  claim if result is some(id) {
+    (old self).state(id) is :queued and @state(id) is :running
+  } else {
+    every position, stage in @stages {
+      is_unmoved((old @stages)[position], stage) and not stage.states.has(:queued)
     }
   }
 
-  // A stage that skips all of its jobs settles at once, which can make others ready.
-  while @stages.find_where(stage => @is_ready(stage)) is some(ready) { @open(ready) }
-
   for position in 0..@stages.size {
+    invariant @stages.size == old @stages.size
+    invariant every each, stage in @stages { is_unmoved((old @stages)[each], stage) }
+    invariant every each in 0..position { not @stages[each].states.has(:queued) }
+
     if @stages[position].start_next() is some(job) { return JobId { stage: position, job } }
   }
 
@@ -81,6 +113,7 @@ pub fn Schedule.finish(
   claim (@state(id) is :passed) == (ending is :succeeded)
   claim @state(id).is_settled
   claim if ending is :failed { @state(id) is :failed | :tolerated }
+  claim identical(@stages[id.stage].outputs[id.job], outputs)
   claim siblings_follow((old @stages)[id.stage], @stages[id.stage], id.job)
   claim every position, before in old @stages {
     position == id.stage or identical(@stages[position], before)
@@ -101,6 +134,12 @@ pub fn Schedule.state(self, id: JobId) -> State { @stages[id.stage].states[id.jo
 // Returns the name and the value of each input of a job that has been started.
 pub fn Schedule.inputs(self, id: JobId) -> List<(Text, Text)> {
   require @stages[id.stage].is_open
+  spec template = @stages[id.stage].template
+  claim result.size == template.inputs.size
+  claim every position, input in template.inputs {
+    result[position].0 == input.variable
+      and result[position].1 == operand_value(input.value, template, id.job, @stages)
+  }
 
   @stages[id.stage].template.inputs.map(input => (copy input.variable, @value_of(input.value, id)))
 }
@@ -112,14 +151,15 @@ fn Schedule.value_of(self, operand: Operand, reader: JobId) -> Text {
     :literal(_) | :setting(_) => true
   }
 
+  claim result == operand_value(operand, @stages[reader.stage].template, reader.job, @stages)
+
   template = @stages[reader.stage].template
   job = template.jobs[reader.job]
   match operand {
     :literal(text) => text
     :setting(axis) => job.values[axis]
     :result(source) => @stages[source].result().name
-    :output(source, name) =>
-      @stages[source].output(name, @stages[source].template.agreeing_with(template, job))
+    :output(source, name) => @stages[source].output(name, template, job)
   }
 }
 

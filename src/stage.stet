@@ -1,6 +1,5 @@
 // The progress of one template's jobs, which are each other's siblings.
-import ./matrix { Pattern }
-import ./plan { Template }
+import ./plan { Job, Template, agree }
 
 pub table State | is_settled: Bool {
   waiting       | false  // for its prerequisites
@@ -25,7 +24,7 @@ pub type Stage {
   // One for each of the template's jobs.
   pub readonly states: List<State>,
   // What each job produced. A job that failed keeps its outputs, since a cleanup may need them.
-  outputs: List<Map<Text, Text>>,
+  pub readonly outputs: List<Map<Text, Text>>,
   // Whether it has been decided which of the jobs are to run.
   pub readonly is_open: Bool = false,
   // Whether the run was canceled. It stays false for cleanup jobs.
@@ -60,15 +59,25 @@ pub type Stage {
       or (@template.fail_fast and not @template.is_cleanup and @states.has(:failed)) {
         every state in @states { state is not :queued | :running }
       }
+  // A job only gets outputs when its command ends.
+  claim every method except [finish] { identical(@outputs, old @outputs) }
   claim every method { only_advances(old self, self) }
 
-// No job goes back to an earlier state, and one that has settled keeps its outcome.
+// No job goes back to an earlier state, and one that has settled keeps its outcome and its outputs.
 pub spec fn only_advances(before: Stage, after: Stage) -> Bool {
   identical(after.template, before.template)
     and (after.is_open or not before.is_open)
     and every job, state in before.states {
-      after.states[job] == state or progress(after.states[job]) > progress(state)
+      (after.states[job] == state or progress(after.states[job]) > progress(state))
+        and (not state.is_settled or identical(after.outputs[job], before.outputs[job]))
     }
+}
+
+pub spec fn is_unmoved(before: Stage, after: Stage) -> Bool {
+  identical(after.template, before.template)
+    and after.is_open == before.is_open
+    and after.states == before.states
+    and identical(after.outputs, before.outputs)
 }
 
 spec fn progress(state: State) -> Int {
@@ -82,6 +91,8 @@ spec fn progress(state: State) -> Int {
 }
 
 pub fn Stage.new(take template: Template) -> Stage {
+  claim every given in result.outputs { given.is_empty() }
+
   count = template.jobs.size
   Stage {
     template,
@@ -115,17 +126,51 @@ pub spec fn result_of(states: [State]) -> Result {
   if states.has(:passed) or states.has(:tolerated) { :passed } else { :skipped }
 }
 
-// Returns the different values that the matching jobs gave this output, one to a line. They're in
-// the order of the jobs, so it doesn't matter which finished first.
-pub fn Stage.output(self, name: Str, wanted: Pattern) -> Text {
+// Returns the different values of this output, one to a line, from the jobs that agree with the one
+// that reads it. They're in the order of the jobs, so it doesn't matter which finished first.
+pub fn Stage.output(self, name: Str, reader: Template, reading_job: Job) -> Text {
+  claim result == output_lines(@template, @outputs, name, reader, reading_job).join("\n")
+
+  wanted = @template.agreeing_with(reader, reading_job)
   var values = Set<Text>()
   for position, job in @template.jobs {
+    invariant values.keys()
+      == output_lines(@template, @outputs[..position], name, reader, reading_job)
+
     if wanted.matches(job.values) and @outputs[position].get(name) is some(value) {
       values.add(value)
     }
   }
 
   values.keys().join("\n")
+}
+
+pub spec fn output_lines(
+  source: Template,
+  outputs: [Map<Text, Text>],
+  name: Str,
+  reader: Template,
+  reading_job: Job,
+) -> [Text] {
+  // No value is lost or repeated, and none comes from a job with other settings.
+  claim result.all_distinct(line => line)
+  claim every value: Text {
+    result.has(value) == any position, given in outputs {
+      given.get(name) == value
+        and source.jobs.get(position) is some(job)
+        and agree(source, job, reader, reading_job)
+    }
+  }
+
+  last = outputs.last() else return []
+  earlier = output_lines(source, outputs[..outputs.size - 1], name, reader, reading_job)
+  job = source.jobs.get(outputs.size - 1) else return earlier
+  value = last.get(name) else return earlier
+  if agree(source, job, reader, reading_job) and not earlier.has(value) {
+    earlier + [value]
+  } else {
+    earlier
+  }
 }
 
 // Queues the jobs that should run, and skips the others.
@@ -173,6 +218,7 @@ pub fn Stage.finish(edit self, job: Size, ending: Ending, take outputs: Map<Text
   require job < @states.size and @states[job] is :running | :stopping
   claim @states[job].is_settled and (@states[job] is :passed) == (ending is :succeeded)
   claim if ending is :failed { @states[job] is :failed | :tolerated }
+  claim identical(@outputs, (old @outputs).with_item_at(job, outputs))
 
   // However a tolerated job ends, its siblings are left as they were.
   claim if @template.jobs[job].is_tolerated {
