@@ -26,16 +26,30 @@ pub fn Condition.operands(self) -> List<Operand> {
 // `is_equal` has the answer to each of the comparisons.
 pub fn Condition.holds(self, is_equal: [Bool]) -> Bool {
   require is_equal.size == @comparisons.size
+  claim result == @is_true(is_equal)
 
   @formula.holds(is_equal)
 }
 
 fn Formula.holds(self, is_equal: [Bool]) -> Bool {
+  claim result == @is_true(is_equal)
+
   match self {
     :comparison(position) => is_equal[position]
     :negation(inner) => not inner.holds(is_equal)
     :all(parts) => parts.all(part => part.holds(is_equal))
     :any(parts) => parts.any(part => part.holds(is_equal))
+  }
+}
+
+pub spec fn Condition.is_true(self, is_equal: [Bool]) -> Bool { @formula.is_true(is_equal) }
+
+spec fn Formula.is_true(self, is_equal: [Bool]) -> Bool {
+  match self {
+    :comparison(position) => is_equal.get(position) == true
+    :negation(inner) => not inner.is_true(is_equal)
+    :all(parts) => every part in parts { part.is_true(is_equal) }
+    :any(parts) => any part in parts { part.is_true(is_equal) }
   }
 }
 

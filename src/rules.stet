@@ -4,6 +4,37 @@ import ./operand { Operand }
 import ./plan { Template }
 import ./stage { Stage, output_lines, result_of }
 
+// Whether the job at this position in the template should run, once its prerequisites have settled.
+// `follows_failure` says whether a job that it depends on failed, however far back.
+pub spec fn is_due(
+  template: Template,
+  position: Int,
+  stages: [Stage],
+  follows_failure: Bool,
+) -> Bool {
+  opaque
+  meets_when(template, stages, follows_failure)
+    and template.condition.is_true(answers(template, position, stages))
+}
+
+pub spec fn meets_when(template: Template, stages: [Stage], follows_failure: Bool) -> Bool {
+  match template.when {
+    :success => not follows_failure and every needed in template.prerequisites {
+      needed < stages.size and result_of(stages[needed].states) is :passed
+    }
+    :failure => follows_failure
+    :always => true
+  }
+}
+
+// For each comparison in the template's condition, whether its sides are the same to this job.
+pub spec fn answers(template: Template, position: Int, stages: [Stage]) -> [Bool] {
+  template.condition.comparisons.map(
+    each => operand_value(each.left, template, position, stages)
+      == operand_value(each.right, template, position, stages)
+  )
+}
+
 // What an operand stands for, to the job at this position in the template.
 pub spec fn operand_value(
   operand: Operand,

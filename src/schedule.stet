@@ -1,7 +1,9 @@
 // Decides which job starts when. It runs nothing itself: it's told how each job ended.
+part proofs/schedule
+
 import ./operand { Operand }
-import ./plan { Plan, When }
-import ./rules { operand_value }
+import ./plan { Plan, Template, When }
+import ./rules { answers, is_due, meets_when, operand_value }
 import ./stage { Ending, Stage, State, is_unmoved, only_advances, siblings_follow }
 
 // A job, by the positions of its template in the plan and of its combination in the template.
@@ -22,6 +24,8 @@ pub type Schedule {
     }
   }
 
+  claim tracks_failures(@stages, @follows_failure)
+  claim skips_by_the_rules(@stages, @follows_failure)
   claim every stage in @stages {
     stage.is_canceled == (@is_canceled and not stage.template.is_cleanup)
   }
@@ -34,6 +38,30 @@ spec fn has_settled(stages: [Stage], position: Int) -> Bool {
   0 <= position < stages.size
     and stages[position].is_open
     and every state in stages[position].states { state.is_settled }
+}
+
+// An open stage follows a failure exactly when one of its prerequisites failed, or follows one.
+spec fn tracks_failures(stages: [Stage], follows_failure: [Bool]) -> Bool {
+  follows_failure.size == stages.size and every position, stage in stages {
+    if stage.is_open {
+      follows_failure[position] == any needed in stage.template.prerequisites {
+        needed < stages.size and (stages[needed].states.has(:failed) or follows_failure[needed])
+      }
+    }
+  }
+}
+
+// A job that's due is never skipped, and one that isn't is never queued.
+spec fn skips_by_the_rules(stages: [Stage], follows_failure: [Bool]) -> Bool {
+  follows_failure.size == stages.size and every position, stage in stages {
+    every job, state in stage.states {
+      if is_due(stage.template, job, stages, follows_failure[position]) {
+        state is not :skipped
+      } else {
+        state is :waiting | :skipped or (state is :canceled and stage.is_canceled)
+      }
+    }
+  }
 }
 
 spec fn all_advance(before: [Stage], after: [Stage]) -> Bool {
@@ -98,7 +126,10 @@ fn Schedule.start_first_queued(edit self) -> JobId? {
     invariant every each, stage in @stages { is_unmoved((old @stages)[each], stage) }
     invariant every each in 0..position { not @stages[each].states.has(:queued) }
 
-    if @stages[position].start_next() is some(job) { return JobId { stage: position, job } }
+    spec before = @stages
+    started = @stages[position].start_next()
+    proof decisions_stand(before, @stages, @follows_failure)
+    if started is some(job) { return JobId { stage: position, job } }
   }
 
   none
@@ -120,6 +151,7 @@ pub fn Schedule.finish(
   }
 
   @stages[id.stage].finish(id.job, ending, outputs)
+  proof decisions_stand(old @stages, @stages, @follows_failure)
 }
 
 pub fn Schedule.cancel(edit self) {
@@ -127,6 +159,7 @@ pub fn Schedule.cancel(edit self) {
 
   @is_canceled = true
   for edit stage in @stages { stage.cancel() }
+  proof decisions_stand(old @stages, @stages, @follows_failure)
 }
 
 pub fn Schedule.state(self, id: JobId) -> State { @stages[id.stage].states[id.job] }
@@ -197,13 +230,25 @@ fn Schedule.open(edit self, position: Size) {
   follows_failure =
     template.prerequisites.any(needed => @follows_failure[needed] or @stages[needed].has_failure())
   all_passed = template.prerequisites.all(needed => @stages[needed].result() is :passed)
-  is_wanted = is_due(template.when, all_passed, follows_failure)
+  is_wanted = is_when_met(template.when, all_passed, follows_failure)
   should_run = List.filled_by(
     template.jobs.size,
     job => is_wanted and @meets_condition(JobId { stage: position, job }),
   )
+  prove is_wanted == meets_when(template, @stages, follows_failure)
+  prove every job, runs in should_run { runs == is_due(template, job, @stages, follows_failure) }
   @follows_failure[position] = follows_failure
   @stages[position].open(should_run)
+  prove all_advance(old @stages, @stages)
+  prove every each, stage in @stages {
+    if stage.is_open {
+      is_equally_due(stage.template, old @stages, @stages, @follows_failure[each])
+    }
+  } by {
+    stays_due(stage.template, old @stages, @stages, @follows_failure[each])
+  }
+
+  proof settled_stages_stay(old @stages, @stages)
 }
 
 fn Schedule.meets_condition(self, id: JobId) -> Bool {
@@ -212,13 +257,17 @@ fn Schedule.meets_condition(self, id: JobId) -> Bool {
     has_settled(@stages, needed)
   }
 
+  claim result == @stages[id.stage].template.condition.is_true(
+    answers(@stages[id.stage].template, id.job, @stages)
+  )
+
   condition = @stages[id.stage].template.condition
   condition.holds(
     condition.comparisons.map(each => @value_of(each.left, id) == @value_of(each.right, id))
   )
 }
 
-table is_due(when: When, all_passed: Bool, follows_failure: Bool) -> Bool {
+table is_when_met(when: When, all_passed: Bool, follows_failure: Bool) -> Bool {
   :success | true | false => true
   :failure | _    | true  => true
   :always  | _    | _     => true

@@ -64,12 +64,15 @@ pub type Stage {
   claim every method { only_advances(old self, self) }
 
 // No job goes back to an earlier state, and one that has settled keeps its outcome and its outputs.
+// Once a job is queued, it can't be skipped.
 pub spec fn only_advances(before: Stage, after: Stage) -> Bool {
   identical(after.template, before.template)
     and (after.is_open or not before.is_open)
+    and (after.is_canceled or not before.is_canceled)
     and every job, state in before.states {
       (after.states[job] == state or progress(after.states[job]) > progress(state))
         and (not state.is_settled or identical(after.outputs[job], before.outputs[job]))
+        and (after.states[job] is not :skipped or state is :waiting | :skipped)
     }
 }
 
@@ -176,8 +179,10 @@ pub spec fn output_lines(
 // Queues the jobs that should run, and skips the others.
 pub fn Stage.open(edit self, should_run: [Bool]) {
   require not @is_open and should_run.size == @states.size
-  claim if not @is_canceled {
-    every job, runs in should_run { (@states[job] is :queued) == runs }
+  claim @is_open and @is_canceled == old @is_canceled
+  claim every job, runs in should_run {
+    @states[job]
+      == if @is_canceled { State.canceled } else if runs { State.queued } else { State.skipped }
   }
 
   @states = should_run.map(runs => opening_state(@is_canceled, runs))

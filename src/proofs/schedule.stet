@@ -1,0 +1,83 @@
+// The lemmas behind the schedule's claims.
+part of schedule
+
+proof fn settled_stages_stay(before: [Stage], after: [Stage]) {
+  require all_advance(before, after)
+  claim every position, stage in before {
+    if has_settled(before, position) { is_unmoved(stage, after[position]) }
+  }
+}
+
+spec fn is_equally_due(
+  template: Template,
+  before: [Stage],
+  after: [Stage],
+  follows_failure: Bool,
+) -> Bool {
+  every job in 0..template.jobs.size {
+    is_due(template, job, after, follows_failure) == is_due(template, job, before, follows_failure)
+  }
+}
+
+proof fn value_stays(
+  operand: Operand,
+  template: Template,
+  job: Int,
+  before: [Stage],
+  after: [Stage],
+) {
+  require all_advance(before, after), operand.is_known_after(template.prerequisites)
+  require every needed in template.prerequisites { has_settled(before, needed) }
+  claim operand_value(operand, template, job, after)
+    == operand_value(operand, template, job, before)
+
+  settled_stages_stay(before, after)
+}
+
+// Once a template's prerequisites have settled, nothing that happens can change which jobs are due.
+proof fn stays_due(template: Template, before: [Stage], after: [Stage], follows_failure: Bool) {
+  require all_advance(before, after)
+  require every needed in template.prerequisites { has_settled(before, needed) }
+  claim is_equally_due(template, before, after, follows_failure)
+
+  settled_stages_stay(before, after)
+  prove meets_when(template, after, follows_failure)
+    == meets_when(template, before, follows_failure)
+  prove every job in 0..template.jobs.size {
+    answers(template, job, after) == answers(template, job, before)
+  } by {
+    prove every each in template.condition.comparisons {
+      operand_value(each.left, template, job, after)
+          == operand_value(each.left, template, job, before)
+        and operand_value(each.right, template, job, after)
+          == operand_value(each.right, template, job, before)
+    } by {
+      value_stays(each.left, template, job, before, after)
+      value_stays(each.right, template, job, before, after)
+    }
+  }
+}
+
+// A step that opens no stage leaves each decision as right as it was.
+proof fn decisions_stand(before: [Stage], after: [Stage], follows_failure: [Bool]) {
+  require all_advance(before, after)
+  require every position, stage in before { after[position].is_open == stage.is_open }
+  require every stage in before {
+    if stage.is_open {
+      every needed in stage.template.prerequisites { has_settled(before, needed) }
+    }
+  }
+
+  require tracks_failures(before, follows_failure), skips_by_the_rules(before, follows_failure)
+  claim tracks_failures(after, follows_failure)
+  claim skips_by_the_rules(after, follows_failure)
+
+  settled_stages_stay(before, after)
+  prove every position, stage in before {
+    if stage.is_open {
+      is_equally_due(stage.template, before, after, follows_failure[position])
+    }
+  } by {
+    stays_due(stage.template, before, after, follows_failure[position])
+  }
+}
