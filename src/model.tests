@@ -180,13 +180,11 @@ fn Model.read_plan(self) -> Plan {
   templates = pipeline_file.parse(object([("templates", object(members))])).templates
 
   // A file can't ask cleanup jobs to fail fast, but the schedule mustn't rely on that.
-  Plan {
-    templates: List.filled_by(templates.size, at => {
-      shape = @shapes[@place(at)]
-      fail_fast = templates[at].fail_fast or (shape.is_cleanup and shape.fail_fast)
-      Template { ..templates[at], fail_fast }
-    }),
-  }
+  Plan.new(List.filled_by(templates.size, at => {
+    shape = @shapes[@place(at)]
+    fail_fast = templates[at].fail_fast or (shape.is_cleanup and shape.fail_fast)
+    Template { ..templates[at], fail_fast }
+  }))
 }
 
 fn Model.prerequisites(self, position: Size) -> List<Size> {

@@ -1,5 +1,4 @@
 // Reads a pipeline's JSON into a Plan. A file with a mistake is refused before any job starts.
-import graph { Graph }
 import json { Node }
 import scan
 import ./condition { Condition }
@@ -60,25 +59,16 @@ fn read_plan(root: Node) -> Plan {
   for position, member in members { positions[member.name] = position }
 
   templates = members.map(member => read_template(member.name, member.value, positions))
-  refuse_cycles(templates)
-  Plan { templates }
-}
-
-fn members_of(root: Node) -> List<json.Member> { root.at("templates").entries().list() }
-
-fn refuse_cycles(templates: [Template]) {
-  needs = Graph.of(templates, (edit edges, template) => {
-    for needed in template.prerequisites { edges.add(needed) }
-  })
-
-  _ = needs.reverse_toposort() catch cycle {
-    names = cycle.nodes.map(position => templates[position].name)
+  Plan.new(templates) catch cycle {
+    names = cycle.nodes.map(position => members[position].name)
     fail Mistake {
       place: "templates.{names[0]}",
       message: "waits for itself: {names.join(" -> ")} -> {names[0]}",
     }
   }
 }
+
+fn members_of(root: Node) -> List<json.Member> { root.at("templates").entries().list() }
 
 fn read_template(name: Str, node: Node, positions: Positions) -> Template {
   claim if succeeds { has_jobs_of(result, node) }

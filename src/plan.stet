@@ -1,9 +1,49 @@
 // What a pipeline asks for, once its file has been read and its matrices expanded.
+import graph { Graph }
 import ./condition { Condition }
 import ./matrix { Axis, Choice, Combination, Matrix, Pattern, is_match, survives }
 import ./operand { Operand }
 
-pub data Plan { templates: List<Template> }
+pub type Plan { pub readonly templates: List<Template>, pub readonly ranks: ProofOnly<List<Int>> }
+  // Each template ranks above its prerequisites, so none waits for itself.
+  claim @ranks.size == @templates.size
+  claim every position, template in @templates {
+    ranks_above(@ranks, position, template.prerequisites)
+  }
+
+pub spec fn ranks_above(ranks: [Int], position: Int, others: [Size]) -> Bool {
+  0 <= position < ranks.size
+    and ranks[position] >= 0
+    and every other in others { other < ranks.size and ranks[other] < ranks[position] }
+}
+
+pub fn Plan.new(take templates: List<Template>) -> Plan fails graph.Cycle {
+  claim if succeeds { identical(result.templates, templates) }
+
+  var edges = List<(Int, Int)>()
+  for position, template in templates {
+    invariant every done in 0..position {
+      every needed in templates[done].prerequisites { edges.has((done, needed)) }
+    }
+
+    edges += template.prerequisites.map(needed => (Int(position), Int(needed)))
+  }
+
+  needs = Graph.from_edges(templates.size, edges) else panic("each prerequisite is in the plan")
+  order = needs.reverse_toposort()
+  spec ranks = range_list(0, templates.size).map(position => rank_in(order, position))
+  prove every position in 0..templates.size { order.has(u32(position)) }
+  prove every position in 0..templates.size {
+    rank_in(order, position) < order.size and order[rank_in(order, position)] == position
+  }
+
+  prove every edge in edges { rank_in(order, edge.1) < rank_in(order, edge.0) }
+  Plan { templates, ranks: proof_only(ranks) }
+}
+
+spec fn rank_in(order: [u32], position: Int) -> Int {
+  order.find_where(each => each == position) else order.size
+}
 
 pub data Template {
   name: Text,

@@ -2,7 +2,7 @@
 part proofs/schedule
 
 import ./operand { Operand }
-import ./plan { Plan, Template, When }
+import ./plan { Plan, Template, When, ranks_above }
 import ./rules { answers, is_due, meets_when, operand_value }
 import ./stage { Ending, Stage, State, is_unmoved, only_advances, siblings_follow }
 
@@ -16,7 +16,14 @@ pub type Schedule {
   pub readonly is_canceled: Bool = false,
   // For each open stage, whether a job that it depends on failed, however far back.
   follows_failure: List<Bool>,
+  // The plan's ranks, which show that there's no cycle.
+  ranks: ProofOnly<List<Int>>,
 }
+  claim @ranks.size == @stages.size
+  claim every position, stage in @stages {
+    ranks_above(@ranks, position, stage.template.prerequisites)
+  }
+
   // No job is queued or skipped, let alone started, until all of its prerequisites have settled.
   claim every stage in @stages {
     if stage.is_open {
@@ -83,7 +90,7 @@ pub fn Schedule.new(plan: Plan) -> Schedule {
   }
 
   stages = plan.templates.map(template => Stage.new(template))
-  Schedule { follows_failure: List.filled(stages.size, false), stages }
+  Schedule { follows_failure: List.filled(stages.size, false), stages, ranks: plan.ranks }
 }
 
 // Marks a job that may start now as running, and returns it.
@@ -97,8 +104,14 @@ pub fn Schedule.start_next(edit self) -> JobId? {
     none_is_ready(@stages) and every stage in @stages { not stage.states.has(:queued) }
   }
 
+  // A run can't get stuck: with nothing to start and nothing to wait for, every job has settled.
+  claim if result is none and @is_idle() { @has_ended() }
+  claim terminates
+
   @open_ready_stages()
-  @start_first_queued()
+  started = @start_first_queued()
+  proof never_stuck(self)
+  started
 }
 
 fn Schedule.open_ready_stages(edit self) {
@@ -107,6 +120,7 @@ fn Schedule.open_ready_stages(edit self) {
   // A stage that skips all of its jobs settles at once, which can make others ready.
   while @stages.find_where(stage => @is_ready(stage)) is some(ready) {
     invariant all_advance(old @stages, @stages)
+    decreases @stages.count(stage => not stage.is_open)
 
     @open(ready)
   }
@@ -196,7 +210,21 @@ fn Schedule.value_of(self, operand: Operand, reader: JobId) -> Text {
   }
 }
 
-pub fn Schedule.is_over(self) -> Bool { @stages.all(stage => stage.is_settled()) }
+pub fn Schedule.is_over(self) -> Bool {
+  claim result == @has_ended()
+
+  @stages.all(stage => stage.is_settled())
+}
+
+pub spec fn Schedule.has_ended(self) -> Bool {
+  every position in 0..@stages.size { has_settled(@stages, position) }
+}
+
+pub spec fn Schedule.is_idle(self) -> Bool {
+  every stage in @stages {
+    every state in stage.states { state is not :running | :stopping }
+  }
+}
 
 pub fn Schedule.verdict(self) -> Verdict {
   require @is_over()
@@ -225,6 +253,8 @@ fn Schedule.open(edit self, position: Size) {
   proved require every needed in @stages[position].template.prerequisites {
     has_settled(@stages, needed)
   }
+
+  claim @stages.count(stage => not stage.is_open) < (old @stages).count(stage => not stage.is_open)
 
   template = @stages[position].template
   follows_failure =

@@ -6,7 +6,7 @@ fn template(name: Str, prerequisites: List<Size> = [], when: When = :success) ->
 
 // Runs the jobs one at a time, and returns their states. A job fails if its name begins with "bad".
 fn outcomes(templates: List<Template>) -> Text {
-  var schedule = Schedule.new(Plan { templates })
+  var schedule = Schedule.new(Plan.new(templates))
   while schedule.start_next() is some(id) {
     is_bad = templates[id.stage].name.starts_with("bad")
     schedule.finish(id, if is_bad { :failed } else { :succeeded })
@@ -17,8 +17,7 @@ fn outcomes(templates: List<Template>) -> Text {
 }
 
 test "a job waits for all of its prerequisites, wherever they are in the file" {
-  var schedule =
-    Schedule.new(Plan { templates: [template("last", [1, 2]), template("a"), template("b")] })
+  var schedule = Schedule.new(Plan.new([template("last", [1, 2]), template("a"), template("b")]))
   a = JobId { stage: 1, job: 0 }
   b = JobId { stage: 2, job: 0 }
   expect schedule.start_next() == a
@@ -52,8 +51,7 @@ test "a template with no jobs counts as skipped, and passes a failure on" {
 test "a sibling that ends by itself as it's canceled keeps its own outcome" {
   (ending, state) =
     each((Ending.succeeded, State.passed), (:failed, :failed), (:stopped, :canceled))
-  var schedule =
-    Schedule.new(Plan { templates: [Template { ..template("t"), jobs: [Job {}, Job {}] }] })
+  var schedule = Schedule.new(Plan.new([Template { ..template("t"), jobs: [Job {}, Job {}] }]))
   first = schedule.start_next() else panic("no first job")
   second = schedule.start_next() else panic("no second job")
   schedule.finish(first, :failed)

@@ -81,3 +81,32 @@ proof fn decisions_stand(before: [Stage], after: [Stage], follows_failure: [Bool
     stays_due(stage.template, before, after, follows_failure[position])
   }
 }
+
+spec fn has_nothing_to_do(schedule: Schedule) -> Bool {
+  schedule.is_idle()
+    and none_is_ready(schedule.stages)
+    and every stage in schedule.stages { not stage.states.has(:queued) }
+}
+
+proof fn never_stuck(schedule: Schedule) {
+  claim if has_nothing_to_do(schedule) { schedule.has_ended() }
+
+  if has_nothing_to_do(schedule) {
+    prove every position in 0..schedule.stages.size { has_settled(schedule.stages, position) } by {
+      settles(schedule, position)
+    }
+  }
+}
+
+// Its prerequisites rank lower, so they've settled. Then it's open, and has no job left to run.
+proof fn settles(schedule: Schedule, position: Int) {
+  require has_nothing_to_do(schedule), 0 <= position < schedule.stages.size
+  claim has_settled(schedule.stages, position)
+  decreases schedule.ranks[position]
+
+  prove every needed in schedule.stages[position].template.prerequisites {
+    has_settled(schedule.stages, needed)
+  } by {
+    settles(schedule, needed)
+  }
+}
