@@ -8,13 +8,11 @@ import ./pipeline_file
 import ./report
 import ./runner
 
-type JobCount = Int where it >= 1
-
 // Runs a pipeline's jobs on each combination of their settings.
 data Options {
   pipeline: cli.File,
-  jobs: JobCount?,  // run at most N jobs at once (default: one for each CPU)
-  list: Bool,       // print the jobs, and run nothing
+  jobs: runner.JobCount?,  // run at most N jobs at once (default: one for each CPU)
+  list: Bool,              // print the jobs, and run nothing
 }
 
 Options is cli.Cli { pipeline as "PIPELINE", jobs as "-j --jobs N" }

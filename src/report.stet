@@ -15,6 +15,8 @@ pub fn job_list(plan: Plan) -> Text {
 
 // Returns a grid for each template, what went wrong with each job that failed, and the verdict.
 pub fn outcomes(schedule: Schedule, problems: Map<JobId, Text>) -> Text {
+  proved require schedule.has_ended()
+
   // Neighbors that take a line each share a table, so that their outcomes line up.
   var sections = List<Text>(), lines = List<List<Text>>()
   for position, stage in schedule.stages {
@@ -91,6 +93,8 @@ fn failures(schedule: Schedule, problems: Map<JobId, Text>) -> Text {
 }
 
 fn verdict_line(schedule: Schedule) -> Text {
+  proved require schedule.has_ended()
+
   counts = State.all.filter_map(state => {
     count = schedule.stages.sum(stage => stage.states.count(each => each == state))
     if count > 0 { "{count} {state.name}" } else { none }

@@ -7,24 +7,33 @@ import tasks
 import unix { SignalKind }
 import ./capture { Capture }
 import ./plan { Plan }
-import ./schedule { JobId, Schedule }
+import ./schedule { JobId, Schedule, all_advance }
 import ./shell
 import ./stage { Ending }
 
 // How long a command has between SIGTERM and SIGKILL.
 const grace = 5s
 
+pub type JobCount = Int where it >= 1
+
 // A job whose command has been started, and hasn't ended.
 type ActiveJob { label: Text, capture: Capture, was_told_to_stop: Bool = false }
 
 type Runner {
   schedule: Schedule,
-  max_running: Int,
+  max_running: JobCount,
   commands: Children<JobId>,
   active: Map<JobId, ActiveJob> = Map(),
   problems: Map<JobId, Text> = Map(),
   signal: SignalKind? = none,
 }
+  // The runner waits for just those jobs that the schedule has handed out and not seen end.
+  claim every id: JobId { @active.has(id) == (@schedule.activity(id) is :active) }
+  claim @active.size <= @max_running
+  claim @schedule.is_canceled == (@signal is not none)
+  claim every method {
+    all_advance(old @schedule.stages, @schedule.stages) and @max_running == old @max_running
+  }
 
 pub data Finished {
   schedule: Schedule,
@@ -36,7 +45,11 @@ pub data Finished {
 
 // Runs the plan until every job has settled. A signal cancels the run, and any later one is
 // ignored.
-pub fn run(plan: Plan, max_running: Int, signals: SignalQueue) -> Finished {
+pub fn run(plan: Plan, max_running: JobCount, signals: SignalQueue) -> Finished {
+  claim result.schedule.follows(plan) and result.schedule.has_ended()
+  claim result.schedule.is_canceled == (result.signal is not none)
+  claim never uses Children.stop except [Runner.stop_canceled_jobs]
+
   // The commands get no input, so they need no room to queue it.
   var runner = Runner {
     schedule: Schedule.new(plan),
@@ -45,6 +58,8 @@ pub fn run(plan: Plan, max_running: Int, signals: SignalQueue) -> Finished {
   }
 
   loop {
+    invariant runner.schedule.follows(plan)
+
     runner.start_jobs(signals)
     runner.stop_canceled_jobs()
     if runner.active.is_empty() { break }
@@ -57,11 +72,14 @@ pub fn run(plan: Plan, max_running: Int, signals: SignalQueue) -> Finished {
 }
 
 fn Runner.start_jobs(edit self, signals: SignalQueue) {
+  claim if @active.is_empty() { @schedule.has_ended() }
+
   while @active.size < @max_running {
+    invariant all_advance(old @schedule.stages, @schedule.stages)
+
     // Starting many commands takes a while, and none should start after a signal.
     if signals.next(wait: 0s) is some(signal) { @cancel(signal) }
-    id = @schedule.start_next() else return
-    @start(id)
+    if not @start_next() { return }
   }
 }
 
@@ -73,6 +91,11 @@ fn Runner.cancel(edit self, signal: SignalKind) {
 }
 
 fn Runner.stop_canceled_jobs(edit self) {
+  claim before Children<JobId>.stop(_, id) {
+    (old @schedule).state(id) is :stopping
+      and not (old @schedule).stages[id.stage].template.is_cleanup
+  }
+
   for id, edit job in @active {
     if @schedule.state(id) is :stopping and not job.was_told_to_stop {
       job.was_told_to_stop = true
@@ -81,7 +104,13 @@ fn Runner.stop_canceled_jobs(edit self) {
   }
 }
 
-fn Runner.start(edit self, id: JobId) {
+// Returns false if no job can start now.
+fn Runner.start_next(edit self) -> Bool {
+  proved require @active.size < @max_running
+  claim if not result and @active.is_empty() { @schedule.has_ended() }
+  claim shell.start.calls.size == Int(result)
+
+  id = @schedule.start_next() else return false
   template = @schedule.stages[id.stage].template
   job = template.jobs[id.job]
   label = template.label(job)
@@ -92,6 +121,7 @@ fn Runner.start(edit self, id: JobId) {
   }
 
   @active[id] = ActiveJob { label, capture: Capture.new() }
+  true
 }
 
 fn Runner.handle(edit self, take event: children.Event<JobId>) {
@@ -104,6 +134,9 @@ fn Runner.handle(edit self, take event: children.Event<JobId>) {
 }
 
 fn Runner.finish(edit self, id: JobId, status: exec.ExitStatus) {
+  claim if @schedule.state(id) is :passed { status is :exited(0) }
+  claim if status is not :exited(0) | :canceled { @schedule.state(id) is :failed | :tolerated }
+
   var job = @active.swap_remove(id) else panic("only an active job ends")
   show(job.label, job.capture.end())
 

@@ -4,7 +4,7 @@ part proofs/schedule
 import ./operand { Operand }
 import ./plan { Plan, Template, When, ranks_above }
 import ./rules { answers, is_due, meets_when, operand_value }
-import ./stage { Ending, Stage, State, is_unmoved, only_advances, siblings_follow }
+import ./stage { Activity, Ending, Stage, State, is_unmoved, only_advances, siblings_follow }
 
 // A job, by the positions of its template in the plan and of its combination in the template.
 pub data JobId { stage: Size, job: Size }
@@ -71,7 +71,7 @@ spec fn skips_by_the_rules(stages: [Stage], follows_failure: [Bool]) -> Bool {
   }
 }
 
-spec fn all_advance(before: [Stage], after: [Stage]) -> Bool {
+pub spec fn all_advance(before: [Stage], after: [Stage]) -> Bool {
   after.size == before.size
     and every position, stage in before { only_advances(stage, after[position]) }
 }
@@ -83,11 +83,14 @@ spec fn none_is_ready(stages: [Stage]) -> Bool {
   }
 }
 
+pub spec fn Schedule.follows(self, plan: Plan) -> Bool {
+  @stages.size == plan.templates.size
+    and every position, stage in @stages { identical(stage.template, plan.templates[position]) }
+}
+
 pub fn Schedule.new(plan: Plan) -> Schedule {
-  claim not result.is_canceled and result.stages.size == plan.templates.size
-  claim every position, stage in result.stages {
-    identical(stage.template, plan.templates[position])
-  }
+  claim not result.is_canceled and result.follows(plan)
+  claim every id: JobId { result.activity(id) is :idle }
 
   stages = plan.templates.map(template => Stage.new(template))
   Schedule { follows_failure: List.filled(stages.size, false), stages, ranks: plan.ranks }
@@ -98,6 +101,8 @@ pub fn Schedule.start_next(edit self) -> JobId? {
   claim if result is some(id) {
     (old self).state(id) is :waiting | :queued and @state(id) is :running
   }
+
+  claim every id: JobId { result == id or @activity(id) == (old self).activity(id) }
 
   // Nothing that could start is held back.
   claim if result is none {
@@ -116,10 +121,12 @@ pub fn Schedule.start_next(edit self) -> JobId? {
 
 fn Schedule.open_ready_stages(edit self) {
   claim none_is_ready(@stages)
+  claim every id: JobId { @activity(id) == (old self).activity(id) }
 
   // A stage that skips all of its jobs settles at once, which can make others ready.
   while @stages.find_where(stage => @is_ready(stage)) is some(ready) {
     invariant all_advance(old @stages, @stages)
+    invariant every id: JobId { @activity(id) == (old self).activity(id) }
     decreases @stages.count(stage => not stage.is_open)
 
     @open(ready)
@@ -127,6 +134,7 @@ fn Schedule.open_ready_stages(edit self) {
 }
 
 fn Schedule.start_first_queued(edit self) -> JobId? {
+  claim every id: JobId { result == id or @activity(id) == (old self).activity(id) }
   claim if result is some(id) {
     (old self).state(id) is :queued and @state(id) is :running
   } else {
@@ -159,6 +167,10 @@ pub fn Schedule.finish(
   claim @state(id).is_settled
   claim if ending is :failed { @state(id) is :failed | :tolerated }
   claim identical(@stages[id.stage].outputs[id.job], outputs)
+  claim every other: JobId {
+    other == id or @activity(other) == (old self).activity(other)
+  }
+
   claim siblings_follow((old @stages)[id.stage], @stages[id.stage], id.job)
   claim every position, before in old @stages {
     position == id.stage or identical(@stages[position], before)
@@ -170,6 +182,7 @@ pub fn Schedule.finish(
 
 pub fn Schedule.cancel(edit self) {
   claim @is_canceled
+  claim every id: JobId { @activity(id) == (old self).activity(id) }
 
   @is_canceled = true
   for edit stage in @stages { stage.cancel() }
@@ -221,13 +234,20 @@ pub spec fn Schedule.has_ended(self) -> Bool {
 }
 
 pub spec fn Schedule.is_idle(self) -> Bool {
-  every stage in @stages {
-    every state in stage.states { state is not :running | :stopping }
+  every id: JobId { @activity(id) is not :active }
+}
+
+pub spec fn Schedule.activity(self, id: JobId) -> Activity {
+  if id.stage < @stages.size and id.job < @stages[id.stage].states.size {
+    @stages[id.stage].states[id.job].activity
+  } else {
+    :idle
   }
 }
 
 pub fn Schedule.verdict(self) -> Verdict {
   require @is_over()
+  proved require @has_ended()
   claim (result is :passed)
     == (not @is_canceled and every stage in @stages {
       every state in stage.states { state is :passed | :skipped | :tolerated }
@@ -254,6 +274,7 @@ fn Schedule.open(edit self, position: Size) {
     has_settled(@stages, needed)
   }
 
+  claim every id: JobId { @activity(id) == (old self).activity(id) }
   claim @stages.count(stage => not stage.is_open) < (old @stages).count(stage => not stage.is_open)
 
   template = @stages[position].template

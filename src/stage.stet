@@ -1,17 +1,20 @@
 // The progress of one template's jobs, which are each other's siblings.
 import ./plan { Job, Template, agree }
 
-pub table State | is_settled: Bool {
-  waiting       | false  // for its prerequisites
-  queued        | false  // for a free slot
-  running       | false
-  stopping      | false  // canceled, but its command hasn't ended yet
-  passed        | true
-  failed        | true
-  tolerated     | true
-  skipped       | true
-  canceled      | true
+pub table State | is_settled: Bool | activity: Activity {
+  waiting       | false            | :idle  // for its prerequisites
+  queued        | false            | :idle  // for a free slot
+  running       | false            | :active
+  stopping      | false            | :active  // canceled, but its command hasn't ended yet
+  passed        | true             | :ran
+  failed        | true             | :ran
+  tolerated     | true             | :ran
+  skipped       | true             | :idle
+  canceled      | true             | :idle
 }
+
+// Whether a job has a command that hasn't ended yet, or got its outcome from one that has.
+pub type Activity = idle | active | ran
 
 // How a job's command ended.
 pub type Ending = succeeded | failed | stopped
@@ -267,6 +270,8 @@ table final_state(ending: Ending, state: State, is_tolerated: Bool) -> State {
 
 // Cancels these jobs because the whole run is canceled.
 pub fn Stage.cancel(edit self) {
+  claim every job, state in old @states { @states[job].activity == state.activity }
+
   if @template.is_cleanup { return }
   @is_canceled = true
   if @is_open { cancel_unsettled(edit @states, edit @unsettled) }

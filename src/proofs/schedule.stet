@@ -109,4 +109,8 @@ proof fn settles(schedule: Schedule, position: Int) {
   } by {
     settles(schedule, needed)
   }
+
+  prove every job, state in schedule.stages[position].states { state.activity is not :active } by {
+    prove schedule.activity(JobId { stage: position, job }) is not :active
+  }
 }
