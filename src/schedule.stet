@@ -1,6 +1,7 @@
 // Decides which job starts when. It runs nothing itself: it's told how each job ended.
-part proofs/schedule
+part guarantees, proofs/schedule
 
+import ./condition { Condition }
 import ./operand { Operand }
 import ./plan { Plan, Template, When, ranks_above }
 import ./rules { answers, is_due, meets_when, operand_value }

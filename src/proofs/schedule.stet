@@ -114,3 +114,25 @@ proof fn settles(schedule: Schedule, position: Int) {
     prove schedule.activity(JobId { stage: position, job }) is not :active
   }
 }
+
+proof fn no_failure_is_invented(schedule: Schedule, position: Int) {
+  require 0 <= position < schedule.stages.size, schedule.stages[position].is_open
+  require every stage in schedule.stages { not stage.states.has(:failed) }
+  claim not schedule.follows_failure[position]
+  decreases schedule.ranks[position]
+
+  prove every needed in schedule.stages[position].template.prerequisites {
+    not schedule.follows_failure[needed]
+  } by {
+    no_failure_is_invented(schedule, needed)
+  }
+}
+
+proof fn failure_is_passed_on(schedule: Schedule, chain: [Size]) {
+  require leads_to_failure(schedule.stages, chain), schedule.stages[chain[0]].is_open
+  claim schedule.follows_failure[chain[0]]
+
+  prove has_settled(schedule.stages, chain[1])
+
+  if chain.size > 2 { failure_is_passed_on(schedule, chain[1..]) }
+}
