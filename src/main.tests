@@ -37,6 +37,14 @@ test "a missing or mistaken pipeline exits with 2" {
   })
 }
 
+test "a run with no slots is refused, and one with no jobs passes" {
+  with_pipeline(`"t": {"run": "pass", "matrix": {"os": []}}`, () => {
+    expect run_command("-j 0 p.json").exit_code == 2
+    expect run_command("p.json")
+      == CommandResult { stdout: "t  no jobs\n\nVerdict: passed (no jobs)\n" }
+  })
+}
+
 // Returns the variables that each command was given, in the order that they started.
 fn variables() -> List<Text> {
   Exec.start_settings.map(start => start.env.map(each => "{each.name}={each.value}").join(" "))
@@ -196,6 +204,69 @@ test "a cleanup job that's running survives any number of signals" {
 
     expect process.wait_for_exit(1m) == 130
     expect states_in(process.stdout()) == "passed" and Exec.signals.is_empty()
+  })
+}
+
+test "whenever a signal comes, no ordinary job starts after it, and each cleanup job runs once" {
+  templates = [
+    `"test": {"run": "pass", "matrix": {"n": [1, 2, 3]}}`,
+    `"flaky": {"run": "fail", "tolerate": true}`,
+    `"tidy": {"run": "tidy", "matrix": {"vm": [1, 2]}, "needs": ["test", "flaky"], "cleanup": true}`,
+    `"last": {"run": "tidy", "cleanup": true, "if": "tidy.result == 'passed'"}`,
+  ]
+
+  with_pipeline(templates.join(", "), () => {
+    script("tidy", Script { steps: [:sleep(3s)] })
+    process = start_command("-j {each(1, 2, 9)} p.json")
+
+    // Jobs end on whole seconds, so some of these signals come just as several do.
+    wait(500ms * each(1..=13))
+    started = Exec.calls.size
+    process.signal(:int)
+    expect process.wait_for_exit(1m) == 130
+    expect Exec.calls[started..].all(words => words.has("tidy"))
+    expect Exec.calls.count(words => words.has("tidy")) == 3
+    expect variables().last_items(3) == ["MATRIX_VM=1", "MATRIX_VM=2", ""]
+    expect states_in(process.stdout()).ends_with("passed passed passed")
+    expect process.stdout().contains("Verdict: canceled")
+  })
+}
+
+test "a failure sets off a cleanup job that waits for one, but a cancel alone doesn't" {
+  (command, states, verdict) = each(
+    ("fail", "FAILED canceled passed", "failed"),
+    ("pass", "passed canceled skipped", "canceled"),
+  )
+  templates = [
+    `"a": {"run": "` + command + `"}, "b": {"run": "slow"}`,
+    `"undo": {"run": "pass", "needs": ["a", "b"], "cleanup": true, "when": "failure"}`,
+  ]
+
+  with_pipeline(templates.join(", "), () => {
+    process = start_command("-j 2 p.json")
+    wait(10s)
+    process.signal(:term)
+    expect process.wait_for_exit(10s) == 143
+    expect states_in(process.stdout()) == states
+    expect process.stdout().contains("Verdict: {verdict}")
+  })
+}
+
+test "a tolerated job is excused however it fails" {
+  failure = each(
+    Script { steps: [:sleep(1h)] },
+    Script { runnable: false },
+    Script { steps: [:stdout("::output typo\n")] },
+  )
+  templates = [
+    `"t": {"run": "pass", "matrix": {"n": [1, 2]}, "tolerate": [{"n": 1}], "timeout_seconds": 5}`,
+    `"next": {"run": "pass", "needs": ["t"]}`,
+  ]
+
+  with_pipeline(templates.join(", "), () => {
+    Exec.register_once("sh", failure)
+    result = run_command("-j {each(1, 2)} p.json")
+    expect result.exit_code == 0 and states_in(result.stdout) == "tolerated passed passed"
   })
 }
 

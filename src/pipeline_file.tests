@@ -44,6 +44,8 @@ test "a file that isn't a pipeline is refused" {
     == "has a duplicate key in an object"
   expect refusal(`{"templates": {"a b": {"run": "a"}}}`)
     == "templates.a b: a name can only have letters, digits, _ and -"
+  expect refusal(`{"templates": {"matrix": {"run": "a"}}}`)
+    == "templates.matrix: this name is kept for settings, as in matrix.os"
   expect field_refusal(`"exlude": []`) == "exlude: isn't allowed here. Did you mean exclude?"
 }
 

@@ -49,6 +49,36 @@ echo '{"templates": {"stop": {"run": "false; touch reached"}}}' > stop.json
 expect_exit 1 "$PROGRAM" stop.json
 [ ! -e reached ]
 
+# A job gets no standard input, and what it leaves running is gone before the next job starts.
+cat > alone.json <<'END'
+{"templates": {
+  "first": {"run": "test -z \"$(cat)\"; sleep 30 & echo $! > pid"},
+  "next": {"needs": ["first"], "run": "if kill -0 $(cat pid); then exit 1; fi"}
+}}
+END
+expect_exit 0 "$PROGRAM" alone.json < alone.json
+
+# A tolerated job that kills its whole process group doesn't take its sibling with it.
+cat > group.json <<'END'
+{"templates": {"t": {
+  "matrix": {"n": [1, 2]},
+  "tolerate": [{"n": 2}],
+  "run": "if [ $MATRIX_N = 2 ]; then kill -9 0; fi; sleep 1"
+}}}
+END
+expect_exit 0 "$PROGRAM" --jobs 2 group.json
+expect_text out 'Verdict: passed (1 passed, 1 tolerated)'
+
+# An input that's too long for a variable fails the job that was to get it.
+cat > long.json <<'END'
+{"templates": {
+  "make": {"run": "printf '::output text=%03000000d' 0"},
+  "use": {"inputs": {"TEXT": "make.outputs.text"}, "run": "true"}
+}}
+END
+expect_exit 1 "$PROGRAM" long.json
+expect_text out "FAILED use: couldn't run sh"
+
 expect_exit 0 "$PROGRAM" --jobs 8 "$(dirname "$0")/../examples/release.json"
 expect_text err '[publish] | publishing 1.4.0'
 expect_text out 'Verdict: passed (8 passed, 1 tolerated, 1 skipped)'
