@@ -17,6 +17,9 @@
 4. A condition is evaluated only after every job that it mentions has settled.
 5. Canceling a run starts no more ordinary jobs, and never stops or drops a cleanup job.
 6. The run passes only if it wasn't canceled, and every job passed, was skipped or was tolerated.
+7. A job is only skipped if its `when` or its `if` rules it out, and then it never runs.
+8. A failure under `fail_fast` that isn't tolerated cancels the siblings that haven't ended.
+9. If its commands end, so does a run, and then every job has settled.
 
 ## Other rules that a user would notice
 - A value that's listed twice, or included again, still gives one job. Values are text, so `1` and `"1"` are
@@ -26,6 +29,9 @@
 - A cleanup job that fails fails the run, unless it's tolerated. A run that both failed and was canceled has
   the verdict "failed", and still ends by its signal.
 - When slots are scarce, templates go in the order of the file. Cleanup jobs count toward `--jobs` too.
+- A job that the system can't start fails, and isn't tried again, even a cleanup job. That can happen if
+  `--jobs` is too high for the limit on open files, since each running job takes about three.
+- A run with no jobs, or in which `when` and `if` rule them all out, passes.
 - Likely typos are refused before anything runs: an unknown field, template or setting, an empty pattern, a
   value that a setting or a result never has, and a cycle. An output's name can't be checked in advance.
 - Names of templates and outputs have letters, digits, `_` and `-`, and no template is named `matrix`.

@@ -66,23 +66,53 @@ Cleanup jobs still run, once their prerequisites have stopped, however many of t
 
 ## What's proved, and what's tested
 
-These are proved of the code that expands matrices and schedules jobs, for any pipeline and any order of
-events:
+These are proved for any pipeline and any order of events.
 
-- A matrix expands to each combination that survives the exclusions, exactly once, and to nothing else.
+**Which jobs there are** (src/matrix.stet, src/plan.stet, src/pipeline_file.stet)
+
+- A template has exactly one job for each combination that survives the exclusions, and no other. A job
+  is tolerated exactly when a `tolerate` pattern matches it. Both start from the matrix and the patterns
+  as they were read. Reading those from the JSON is only tested.
+- No pipeline with a cycle is accepted. That one without a cycle is accepted is only tested.
+
+**Which of them run** (src/schedule.stet, src/rules.stet, src/guarantees.stet)
+
 - No job is handed out to start twice, or before all of its prerequisites have settled. When none is
   handed out, no job is ready.
-- A condition or an input only reads a template whose jobs have all settled, and a settled job's outcome
-  never changes.
-- A tolerated job never counts as failed, and its end leaves its siblings as they were.
-- A job is only canceled with the whole run, or by a sibling's failure that wasn't tolerated. A cleanup
-  job never is, and no other job starts after the run is canceled.
+- A job is *due* if its `when` and its `if` hold, as the tables above define them. One that's due is never
+  skipped, and one that isn't never runs. A failure counts however far back it was.
+- A condition or an input only reads a template whose jobs have all settled, and gets the value that the
+  table above gives. A settled job's outcome and outputs never change. Parsing a condition or an input,
+  and picking `::output` lines out of what a job prints, are only tested.
+- By the end of a run, each cleanup job that's due has passed or failed, even after a cancel. A command
+  that the system couldn't start counts as failed.
+
+**Failing and canceling** (src/stage.stet, src/guarantees.stet)
+
+- A tolerated job never counts as failed, and its end leaves its siblings as they were. Its failure counts
+  as passed for the templates that follow.
+- Under `fail_fast`, any other failure cancels the siblings that haven't started, and marks the running
+  ones to be stopped. That their commands then do stop is only tested.
+- A job is only canceled in that way, or with the whole run. A cleanup job never is, and no other job is
+  handed out after the run is canceled. That a signal cancels the run is only tested.
+
+**How a run ends** (src/schedule.stet, src/runner.stet)
+
+- The schedule can't get stuck: it always answers, and if no job is running and none can start, all have
+  settled. The runner waits for exactly the jobs that were handed out, at most `--jobs` at once, and only
+  returns when every job has settled. That the commands end, and that the runner sees them end, isn't
+  proved: a job with no timeout can run forever.
+- A job only passes if its command exited with 0. Timeouts apart, the runner only asks a canceled job's
+  command to stop.
 - The verdict is "passed" exactly when the run wasn't canceled and every job passed, was skipped or was
-  tolerated. It's "failed" exactly when a job failed that wasn't tolerated.
+  tolerated, and then no job that was due was left out. It's "failed" exactly when a job failed that wasn't
+  tolerated.
 
-That the prerequisites include every template that's mentioned is checked as each pipeline is read.
+These are checked as each pipeline is read: the prerequisites exist and include every template that's
+mentioned, no two settings have the same name, and each job has a value for each setting.
 
-The rest is only tested: reading the file into templates and jobs, refusing cycles, that every run comes to
-an end, what `when` and `if` decide, passing outputs, starting and stopping the real commands, signals, the
-grid and the exit codes. The tests compare the schedule with a separate model, simulate children that crash
-or hang, and run the built program on 2,000 real jobs and on 100,000 combinations.
+The rest is only tested: reading the file, starting the real commands with their variables, timeouts, the
+grid, the exit codes, and that nothing panics. src/model.tests writes generated pipelines with settings,
+conditions, inputs and outputs as files, and compares each step of the schedule with a separate model. Other
+tests send a signal at each half second of a run, simulate children that crash or hang, and run the built
+program under a stream of Ctrl-Cs, on 2,000 real jobs and on 100,000 combinations.
