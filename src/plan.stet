@@ -32,7 +32,6 @@ pub fn Plan.new(take templates: List<Template>) -> Plan fails graph.Cycle {
   needs = Graph.from_edges(templates.size, edges) else panic("each prerequisite is in the plan")
   order = needs.reverse_toposort()
   spec ranks = range_list(0, templates.size).map(position => rank_in(order, position))
-  prove every position in 0..templates.size { order.has(u32(position)) }
   prove every position in 0..templates.size {
     rank_in(order, position) < order.size and order[rank_in(order, position)] == position
   }

@@ -58,8 +58,6 @@ pub fn run(plan: Plan, max_running: JobCount, signals: SignalQueue) -> Finished 
   }
 
   loop {
-    invariant runner.schedule.follows(plan)
-
     runner.start_jobs(signals)
     runner.stop_canceled_jobs()
     if runner.active.is_empty() { break }

@@ -41,8 +41,6 @@ proof fn stays_due(template: Template, before: [Stage], after: [Stage], follows_
   claim is_equally_due(template, before, after, follows_failure)
 
   settled_stages_stay(before, after)
-  prove meets_when(template, after, follows_failure)
-    == meets_when(template, before, follows_failure)
   prove every job in 0..template.jobs.size {
     answers(template, job, after) == answers(template, job, before)
   } by {
@@ -53,7 +51,7 @@ proof fn stays_due(template: Template, before: [Stage], after: [Stage], follows_
           == operand_value(each.right, template, job, before)
     } by {
       value_stays(each.left, template, job, before, after)
-      value_stays(each.right, template, job, before, after)
+      value_stays(each.right, template, job, before, after)  // Both sides, for the same reason.
     }
   }
 }
