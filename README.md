@@ -83,7 +83,7 @@ These are proved for any pipeline and any order of events.
   skipped, and one that isn't never runs. A failure counts however far back it was.
 - A condition or an input only reads a template whose jobs have all settled, and gets the value that the
   table above gives. A settled job's outcome and outputs never change. Parsing a condition or an input,
-  and picking `::output` lines out of what a job prints, are only tested.
+  and turning a job's `::output` lines into its outputs, are only tested.
 - By the end of a run, each cleanup job that's due has passed or failed, even after a cancel. A command
   that the system couldn't start counts as failed.
 
@@ -98,12 +98,12 @@ These are proved for any pipeline and any order of events.
 
 **How a run ends** (src/schedule.stet, src/runner.stet)
 
-- The schedule can't get stuck: it always answers, and if no job is running and none can start, all have
-  settled. The runner waits for exactly the jobs that were handed out, at most `--jobs` at once, and only
-  returns when every job has settled. That the commands end, and that the runner sees them end, isn't
-  proved: a job with no timeout can run forever.
-- A job only passes if its command exited with 0. Timeouts apart, the runner only asks a canceled job's
-  command to stop.
+- The schedule can't get stuck: choosing a job never loops forever, and if none is running and none can
+  start, all have settled. The runner waits for exactly the jobs that were handed out, at most `--jobs` at
+  once, and only returns when every job has settled. That the commands end, and that the runner sees them
+  end, isn't proved: a job with no timeout can run forever.
+- A job only passes if its command exited with 0. The runner's one call that stops a command is only made
+  for a canceled job. That nothing else cuts a command short, apart from its timeout, is only tested.
 - The verdict is "passed" exactly when the run wasn't canceled and every job passed, was skipped or was
   tolerated, and then no job that was due was left out. It's "failed" exactly when a job failed that wasn't
   tolerated.

@@ -48,7 +48,11 @@ pub data Finished {
 pub fn run(plan: Plan, max_running: JobCount, signals: SignalQueue) -> Finished {
   claim result.schedule.follows(plan) and result.schedule.has_ended()
   claim result.schedule.is_canceled == (result.signal is not none)
+
+  // Each of these calls is only made by the method whose claims cover it.
+  claim never uses shell.start except [Runner.start_next]
   claim never uses Children.stop except [Runner.stop_canceled_jobs]
+  claim never uses Schedule.finish except [Runner.finish]
 
   // The commands get no input, so they need no room to queue it.
   var runner = Runner {
