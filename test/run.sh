@@ -44,6 +44,20 @@ expect_exit 0 "$PROGRAM" outputs.json
 expect_text err '[use] | got $(touch injected); "é"'
 [ ! -e injected ]
 
+# A script that copies what it prints to a log ends before its tee has passed that on.
+cat > logged.sh <<'END'
+exec > >(sleep 0.1; tee build.log)
+echo '::output version=2'
+END
+cat > logged.json <<'END'
+{"templates": {
+  "make": {"run": "bash logged.sh"},
+  "use": {"inputs": {"VERSION": "make.outputs.version"}, "run": "echo \"got $VERSION\""}
+}}
+END
+expect_exit 0 "$PROGRAM" logged.json
+expect_text err '[use] | got 2'
+
 # The first line that fails ends the job.
 echo '{"templates": {"stop": {"run": "false; touch reached"}}}' > stop.json
 expect_exit 1 "$PROGRAM" stop.json
