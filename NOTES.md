@@ -40,8 +40,9 @@
 - `::output` lines count only on standard output, and aren't shown. The last value wins, and outputs are kept
   even if the job then fails or is canceled. A malformed one, or one that isn't UTF-8 or has a NUL, fails the job.
 - An input that's too long for the system's variables (128 KB on Linux) fails the job that was to get it.
-- A job has no standard input, and fails if it reads the terminal. What it leaves running is killed when it
-  ends, so it can't start a server for a later job.
+- A job has no standard input, and fails if it reads the terminal. What it leaves running gets one second
+  to end, so that a `tee` can pass on its last lines, and is then killed. So a job can't start a server for a
+  later one. Until they're gone the job counts as running, so it can still time out or be canceled.
 - If standard error is closed, the run goes on. If its reader stalls, the run waits, and so do its timeouts
   and any cancellation.
 - All combinations are held in memory, before the exclusions. A million take about 700 MB.

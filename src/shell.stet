@@ -3,6 +3,10 @@ import exec
 import system
 import ./plan { Job, Template }
 
+// How long the processes that a command leaves behind have to end by themselves. One of them may be
+// a `tee` that's still passing on the command's last lines.
+const time_to_drain = 1s
+
 // Values reach the command only as variables, so the shell never reads one as code.
 pub fn start(template: Template, job: Job, inputs: [(Text, Text)]) -> exec.StartResult {
   var env = inputs.map(((name, value)) => variable(name, value))
@@ -12,7 +16,7 @@ pub fn start(template: Template, job: Job, inputs: [(Text, Text)]) -> exec.Start
 
   // In a tree, all that the command started ends with it, and the terminal's Ctrl-C doesn't reach
   // it.
-  options = exec.Start { output: :pipe, error: :pipe, env, group: :tree(0s) }
+  options = exec.Start { output: :pipe, error: :pipe, env, group: :tree(time_to_drain) }
   exec.start(exec.any_program("sh", ["-e", "-c", "--", template.command]), options)
 }
 
