@@ -328,6 +328,22 @@ test "a cleanup job gets what a canceled job had produced" {
   })
 }
 
+test "a cleanup job isn't given the first half of a path" {
+  templates = [
+    `"work": {"run": "create", "timeout_seconds": 5}`,
+    `"tidy": {"run": "pass", "cleanup": true, "inputs": {"DIR": "work.outputs.dir"}}`,
+  ]
+
+  with_pipeline(templates.join(", "), () => {
+    script("create", Script {
+      steps: [:stdout("::output dir=/work"), :sleep(1h), :stdout("/42\n")],
+    })
+
+    expect run_command("p.json").exit_code == 1
+    expect variables() == ["", "DIR="]
+  })
+}
+
 test "a malformed output fails its job" {
   with_pipeline(`"a": {"run": "typo"}`, () => {
     script("typo", Script { steps: [:stdout("::output version 2\n")] })
