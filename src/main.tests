@@ -344,6 +344,53 @@ test "a cleanup job isn't given the first half of a path" {
   })
 }
 
+type Interruption = timeout | sibling | signal | killed_program
+
+test "wherever and however a job is cut short, its outputs are those that it had printed whole" {
+  lines = [
+    ("::output a=12\n", "A=12 B="),
+    ("::output b=é\r\n", "A=12 B=é"),
+    ("::output a=34\n", "A=34 B=é"),
+  ]
+  whole = each(0..lines.size)
+  half = lines[whole].0.first_bytes(each(0..lines[whole].0.size))
+  printed = lines[..whole].map(line => copy line.0).join("") + half
+  interruption = each(Interruption.all)
+  templates = [
+    `"t": {"run": "slow", "matrix": {"n": [1, 2]}, "timeout_seconds": 5}`,
+    `"tidy": {"run": "pass", "cleanup": true, "inputs": {"A": "t.outputs.a", "B": "t.outputs.b"}}`,
+  ]
+
+  with_pipeline(templates.join(", "), () => {
+    // This is the code that sh exits with when the program that it ran is killed.
+    time = if interruption is :killed_program { 1s } else { 1h }
+    Exec.register_once("sh", Script { steps: [:stdout(printed), :sleep(time)], code: 137 })
+    if interruption is :sibling {
+      Exec.register_once("sh", Script { steps: [:sleep(1s)], code: 7 })
+    }
+
+    process = start_command("-j 2 p.json")
+    wait(2s)
+    if interruption is :signal { process.signal(:int) }
+    expect process.wait_for_exit(1m) == if interruption is :signal { 130 } else { 1 }
+    expect variables()[2] == if whole == 0 { "A= B=" } else { lines[whole - 1].1 }
+  })
+}
+
+test "a job that ends by itself needn't end its last line, even if it fails" {
+  templates = [
+    `"vm": {"run": "create"}`,
+    `"tidy": {"run": "pass", "cleanup": true, "inputs": {"ID": "vm.outputs.id"}}`,
+  ]
+
+  with_pipeline(templates.join(", "), () => {
+    code = each(0, 1, 128)
+    script("create", Script { steps: [:stdout("::output id=i-42")], code })
+    expect run_command("p.json").exit_code == min(code, 1)
+    expect variables() == ["", "ID=i-42"]
+  })
+}
+
 test "a malformed output fails its job" {
   with_pipeline(`"a": {"run": "typo"}`, () => {
     script("typo", Script { steps: [:stdout("::output version 2\n")] })
