@@ -39,6 +39,8 @@
   can't begin with `MATRIX_`. A condition nests at most 1,000 deep.
 - `::output` lines count only on standard output, and aren't shown. The last value wins, and outputs are kept
   even if the job then fails or is canceled. A malformed one, or one that isn't UTF-8 or has a NUL, fails the job.
+- If a job is stopped or killed, or exits with a code above 128, a last line with no line ending may be half
+  of one. It's shown, and sets no output.
 - An input that's too long for the system's variables (128 KB on Linux) fails the job that was to get it.
 - A job has no standard input, and fails if it reads the terminal. What it leaves running gets one second
   to end, so that a `tee` can pass on its last lines, and is then killed. So a job can't start a server for a

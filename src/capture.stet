@@ -24,20 +24,28 @@ pub fn Capture.new() -> Capture {
 
 // Returns the lines to show, of those that these bytes complete.
 pub fn Capture.add(edit self, stream: Stream, take bytes: List<u8>) -> List<Text> {
-  @read(stream, bytes, has_ended: false)
+  @read(stream, bytes, has_ended: false, sets_outputs: stream is :output)
 }
 
-// Returns the last line of each stream, if it had no line ending.
-pub fn Capture.end(edit self) -> List<Text> {
-  Stream.all.flat_map(stream => @read(stream, [], has_ended: true))
+// Returns the last line of each stream, if it had no line ending. If the command was cut short,
+// that may be half of a line, so it sets no output.
+pub fn Capture.end(edit self, was_cut_short: Bool) -> List<Text> {
+  @read(:output, [], has_ended: true, sets_outputs: not was_cut_short)
+    + @read(:error, [], has_ended: true, sets_outputs: false)
 }
 
-fn Capture.read(edit self, stream: Stream, take bytes: List<u8>, has_ended: Bool) -> List<Text> {
+fn Capture.read(
+  edit self,
+  stream: Stream,
+  take bytes: List<u8>,
+  has_ended: Bool,
+  sets_outputs: Bool,
+) -> List<Text> {
   edit reader = if stream is :output { @output_lines } else { @error_lines }
   var shown = List<Text>()
   while reader.next_from_buffer(edit bytes, has_ended) catch _ { panic("a line has no limit") } {
     line = reader.line()
-    if stream is :output and line.strip_prefix(marker) is some(assignment) {
+    if sets_outputs and line.strip_prefix(marker) is some(assignment) {
       if parse_assignment(assignment) is some((name, value)) {
         @outputs[name] = value
         continue

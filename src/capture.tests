@@ -5,7 +5,7 @@ test "outputs and lines are the same wherever the stream is cut" {
   var capture = Capture.new()
   var shown = capture.add(:output, printed[..cut])
   shown += capture.add(:output, printed[cut..])
-  shown += capture.end()
+  shown += capture.end(was_cut_short: false)
   expect shown == ["hello", " ::output b=2"]
   expect capture.outputs == Map<Text, Text>.of_pairs([("a", ""), ("c", "x=é"), ("d", "last")])
   expect not capture.has_bad_output

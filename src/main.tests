@@ -339,7 +339,8 @@ test "a cleanup job isn't given the first half of a path" {
       steps: [:stdout("::output dir=/work"), :sleep(1h), :stdout("/42\n")],
     })
 
-    expect run_command("p.json").exit_code == 1
+    result = run_command("p.json")
+    expect result.exit_code == 1 and result.stderr.contains("[work] | ::output dir=/work\n")
     expect variables() == ["", "DIR="]
   })
 }

@@ -140,7 +140,7 @@ fn Runner.finish(edit self, id: JobId, status: exec.ExitStatus) {
   claim if status is not :exited(0) | :canceled { @schedule.state(id) is :failed | :tolerated }
 
   var job = @active.swap_remove(id) else panic("only an active job ends")
-  show(job.label, job.capture.end())
+  show(job.label, job.capture.end(was_cut_short(status)))
 
   @schedule.finish(id, ending_of(status, job.capture.has_bad_output), job.capture.outputs)
   state = @schedule.state(id)
@@ -157,6 +157,9 @@ fn Runner.finish(edit self, id: JobId, status: exec.ExitStatus) {
     io.print_error("[{job.label}] {state.name}")
   }
 }
+
+// The shell exits with 128 plus the signal's number if a program that it ran was killed.
+fn was_cut_short(status: exec.ExitStatus) -> Bool { status is not :exited(0..=128) }
 
 table ending_of(status: exec.ExitStatus, has_bad_output: Bool) -> Ending {
   :exited(0) | false => :succeeded
