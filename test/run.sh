@@ -93,6 +93,16 @@ END
 expect_exit 1 "$PROGRAM" long.json
 expect_text out "FAILED use: couldn't run sh"
 
+# Tolerated jobs that use up the runner's open files don't keep a cleanup job from running.
+cat > crowded.json <<'END'
+{"templates": {
+  "try": {"matrix": {"a": [1, 2, 3, 4, 5], "b": [1, 2, 3, 4, 5]}, "tolerate": true, "run": "sleep 0.1"},
+  "tidy": {"cleanup": true, "run": "true"}
+}}
+END
+(ulimit -n 64; expect_exit 0 "$PROGRAM" --jobs 30 crowded.json)
+expect_text out 'Verdict: passed (26 passed)'
+
 expect_exit 0 "$PROGRAM" --jobs 8 "$(dirname "$0")/../examples/release.json"
 expect_text err '[publish] | publishing 1.4.0'
 expect_text out 'Verdict: passed (8 passed, 1 tolerated, 1 skipped)'
