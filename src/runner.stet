@@ -112,6 +112,9 @@ fn Runner.start_next(edit self) -> Bool {
   claim if not result and @active.is_empty() { @schedule.has_ended() }
   claim shell.start.calls.size == Int(result)
 
+  // No job loses its turn because other jobs are using the files that it needs.
+  claim if result and shell.start returned :failed(:too_many) { (old @active).is_empty() }
+
   id = @schedule.start_next() else return false
   template = @schedule.stages[id.stage].template
   job = template.jobs[id.job]
