@@ -29,8 +29,9 @@
 - A cleanup job that fails fails the run, unless it's tolerated. A run that both failed and was canceled has
   the verdict "failed", and still ends by its signal.
 - When slots are scarce, templates go in the order of the file. Cleanup jobs count toward `--jobs` too.
-- A job that the system can't start fails, and isn't tried again, even a cleanup job. That can happen if
-  `--jobs` is too high for the limit on open files, since each running job takes about three.
+- Each running job takes about three open files. If there are too few for another, it waits for those that
+  are running, so fewer than `--jobs` may run at once. A job that the system can't start for any other
+  reason, or with none running, fails and isn't tried again, even a cleanup job.
 - A run with no jobs, or in which `when` and `if` rule them all out, passes.
 - Likely typos are refused before anything runs: an unknown field, template or setting, an empty pattern, a
   value that a setting or a result never has, and a cycle. An output's name can't be checked in advance.

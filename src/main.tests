@@ -103,6 +103,34 @@ test "a job fails if it takes too long, or can't be started" {
   })
 }
 
+test "a job that's short of files fails if there's no other to wait for" {
+  with_pipeline(`"a": {"run": "slow"}, "b": {"run": "pass", "matrix": {"n": [1, 2]}}`, () => {
+    Exec.spawn.answer_next(:failed(:too_many))
+    result = run_command("-j 9 p.json")
+    expect result.stdout.contains("FAILED a: couldn't run sh: too many files are open")
+    expect states_in(result.stdout) == "FAILED passed passed"
+  })
+}
+
+test "a job that's waiting for files can be canceled, unless it's a cleanup job" {
+  (is_cleanup, states) = each((false, "passed canceled canceled"), (true, "passed canceled passed"))
+  templates = [
+    `"a": {"run": "pass"}, "b": {"run": "slow"}`,
+    `"c": {"run": "pass", "needs": ["a"], "cleanup": ` + "{is_cleanup}}",
+  ]
+
+  with_pipeline(templates.join(", "), () => {
+    process = start_command("-j 9 p.json")
+    wait(500ms)
+    Exec.spawn.answer_next(:failed(:too_many))
+    wait(10s)
+    expect not process.stderr().contains("[c]")
+    process.signal(:int)
+    expect process.wait_for_exit(1m) == 130
+    expect states_in(process.stdout()) == states
+  })
+}
+
 test "the outcomes are printed as grids" {
   templates = [
     `"lint": {"run": "pass"}`,

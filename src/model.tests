@@ -344,9 +344,10 @@ fn take_step(edit schedule: Schedule, edit model: Model, step: Step) {
   match step {
     :start => {
       started = model.start()
-      expect schedule.start_next() == started.map(id => model.in_file(id))
+      expect schedule.next_job() == started.map(id => model.in_file(id))
       if started is some(id) {
         expect schedule.inputs(model.in_file(id)) == model.inputs(id)
+        schedule.start(model.in_file(id))
       }
     }
     :finish(choice, ending) => {

@@ -51,6 +51,7 @@ pub fn run(plan: Plan, max_running: JobCount, signals: SignalQueue) -> Finished 
 
   // Each of these calls is only made by the method whose claims cover it.
   claim never uses shell.start except [Runner.start_next]
+  claim never uses Schedule.start except [Runner.start_next]
   claim never uses Children.stop except [Runner.stop_canceled_jobs]
   claim never uses Schedule.finish except [Runner.finish]
 
@@ -110,17 +111,27 @@ fn Runner.stop_canceled_jobs(edit self) {
 fn Runner.start_next(edit self) -> Bool {
   proved require @active.size < @max_running
   claim if not result and @active.is_empty() { @schedule.has_ended() }
-  claim shell.start.calls.size == Int(result)
+  claim shell.start.calls.size <= 1
+  claim if result {
+    shell.start called
+  } else {
+    shell.start never called or shell.start returned :failed(:too_many)
+  }
 
   // No job loses its turn because other jobs are using the files that it needs.
   claim if result and shell.start returned :failed(:too_many) { (old @active).is_empty() }
 
-  id = @schedule.start_next() else return false
+  id = @schedule.next_job() else return false
   template = @schedule.stages[id.stage].template
   job = template.jobs[id.job]
+  started = shell.start(template, job, @schedule.inputs(id))
+
+  // The command hasn't run, so it can wait for another job to end and close its files.
+  if started is :failed(:too_many) and not @active.is_empty() { return false }
+
+  @schedule.start(id)
   label = template.label(job)
   io.print_error("[{label}] started")
-  started = shell.start(template, job, @schedule.inputs(id))
   if not @commands.add(id, started, template.timeout, exec.StopOptions { grace }) {
     panic("the schedule never starts a job twice")
   }

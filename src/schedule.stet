@@ -97,13 +97,10 @@ pub fn Schedule.new(plan: Plan) -> Schedule {
   Schedule { follows_failure: List.filled(stages.size, false), stages, ranks: plan.ranks }
 }
 
-// Marks a job that may start now as running, and returns it.
-pub fn Schedule.start_next(edit self) -> JobId? {
-  claim if result is some(id) {
-    (old self).state(id) is :waiting | :queued and @state(id) is :running
-  }
-
-  claim every id: JobId { result == id or @activity(id) == (old self).activity(id) }
+// Returns the job that should start next. It stays queued until it's passed to `start`.
+pub fn Schedule.next_job(edit self) -> JobId? {
+  claim if result is some(id) { @is_queued(id) }
+  claim every id: JobId { @activity(id) == (old self).activity(id) }
 
   // Nothing that could start is held back.
   claim if result is none {
@@ -115,9 +112,24 @@ pub fn Schedule.start_next(edit self) -> JobId? {
   claim terminates
 
   @open_ready_stages()
-  started = @start_first_queued()
+  next = @first_queued()
   proof never_stuck(self)
-  started
+  next
+}
+
+pub spec fn Schedule.is_queued(self, id: JobId) -> Bool {
+  id.stage < @stages.size and @stages[id.stage].states.get(id.job) == State.queued
+}
+
+pub fn Schedule.start(edit self, id: JobId) {
+  proved require @is_queued(id)
+  claim @state(id) is :running
+  claim every other: JobId {
+    other == id or @activity(other) == (old self).activity(other)
+  }
+
+  @stages[id.stage].start(id.job)
+  proof decisions_stand(old @stages, @stages, @follows_failure)
 }
 
 fn Schedule.open_ready_stages(edit self) {
@@ -134,14 +146,13 @@ fn Schedule.open_ready_stages(edit self) {
   }
 }
 
-fn Schedule.start_first_queued(edit self) -> JobId? {
-  claim every id: JobId { result == id or @activity(id) == (old self).activity(id) }
+fn Schedule.first_queued(edit self) -> JobId? {
+  claim every id: JobId { @activity(id) == (old self).activity(id) }
+  claim every position, stage in @stages { is_unmoved((old @stages)[position], stage) }
   claim if result is some(id) {
-    (old self).state(id) is :queued and @state(id) is :running
+    @is_queued(id)
   } else {
-    every position, stage in @stages {
-      is_unmoved((old @stages)[position], stage) and not stage.states.has(:queued)
-    }
+    every stage in @stages { not stage.states.has(:queued) }
   }
 
   for position in 0..@stages.size {
@@ -150,9 +161,9 @@ fn Schedule.start_first_queued(edit self) -> JobId? {
     invariant every each in 0..position { not @stages[each].states.has(:queued) }
 
     spec before = @stages
-    started = @stages[position].start_next()
+    queued = @stages[position].first_queued()
     proof decisions_stand(before, @stages, @follows_failure)
-    if started is some(job) { return JobId { stage: position, job } }
+    if queued is some(job) { return JobId { stage: position, job } }
   }
 
   none
@@ -192,7 +203,7 @@ pub fn Schedule.cancel(edit self) {
 
 pub fn Schedule.state(self, id: JobId) -> State { @stages[id.stage].states[id.job] }
 
-// Returns the name and the value of each input of a job that has been started.
+// Returns the name and the value of each input of a job whose prerequisites have settled.
 pub fn Schedule.inputs(self, id: JobId) -> List<(Text, Text)> {
   require @stages[id.stage].is_open
   spec template = @stages[id.stage].template

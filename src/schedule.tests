@@ -4,6 +4,12 @@ fn template(name: Str, prerequisites: List<Size> = [], when: When = :success) ->
   Template { name, command: "true", prerequisites, when }
 }
 
+fn Schedule.start_next(edit self) -> JobId? {
+  id = try @next_job()
+  @start(id)
+  id
+}
+
 // Runs the jobs one at a time, and returns their states. A job fails if its name begins with "bad".
 fn outcomes(templates: List<Template>) -> Text {
   var schedule = Schedule.new(Plan.new(templates))

@@ -199,27 +199,29 @@ table opening_state(is_canceled: Bool, should_run: Bool) -> State {
   false | false => :skipped
 }
 
-// Marks the first queued job as running, and returns its position.
-pub fn Stage.start_next(edit self) -> Size? {
+// Returns the position of the first queued job.
+pub fn Stage.first_queued(edit self) -> Size? {
+  claim is_unmoved(old self, self)
   claim if result is some(job) {
-    job < @states.size
-      and (old @states)[job] is :queued
-      and @states == (old @states).with_item_at(job, :running)
+    job < @states.size and @states[job] is :queued
   } else {
-    @states == old @states and not @states.has(:queued)
+    not @states.has(:queued)
   }
 
   if not @is_open { return none }
   while @next < @states.size {
-    job = @next
+    if @states[@next] is :queued { return @next }
     @next += 1
-    if @states[job] is :queued {
-      @states[job] = :running
-      return job
-    }
   }
 
   none
+}
+
+pub fn Stage.start(edit self, job: Size) {
+  require job < @states.size and @states[job] is :queued
+  claim @states == (old @states).with_item_at(job, :running)
+
+  @states[job] = :running
 }
 
 pub fn Stage.finish(edit self, job: Size, ending: Ending, take outputs: Map<Text, Text>) {
