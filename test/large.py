@@ -6,10 +6,14 @@ import subprocess
 from pathlib import Path
 
 
-def verdict(templates):
+def report(templates):
     Path("p.json").write_text(json.dumps({"templates": templates}))
     command = [os.environ["PROGRAM"], "--jobs", "16", "p.json"]
-    return subprocess.run(command, capture_output=True, text=True, timeout=50).stdout.splitlines()[-1]
+    return subprocess.run(command, capture_output=True, text=True, timeout=50).stdout
+
+
+def verdict(templates):
+    return report(templates).splitlines()[-1]
 
 
 def numbers(count):
@@ -31,6 +35,11 @@ assert verdict({
 }) == "Verdict: passed (2000 passed)"
 expected = [f"{a}-{b}" for a in range(40) for b in range(50) if a != 7]
 assert sorted(Path("ran").read_text().split()) == sorted(expected)
+
+# A list of packages, each with a folder of its own, gets a report that grows only as the list does.
+packages = [{"name": f"p{n}", "folder": f"packages/p{n}"} for n in range(3000)]
+size = len(report({"test": {"include": packages, "if": "matrix.name == 'p7'", "run": "true"}}))
+assert size < 100 * len(packages), f"the report has {size} bytes"
 
 # A failure skips a long chain, which is listed from its end.
 chain = {f"t{n}": {"run": "true", "needs": [f"t{n + 1}"]} for n in range(10_000)}
