@@ -32,6 +32,7 @@
 - Each running job takes about three open files. If there are too few for another, it waits for those that
   are running, so fewer than `--jobs` may run at once. A job that the system can't start for any other
   reason, or with none running, fails and isn't tried again, even a cleanup job.
+- If a grid would have more than ten cells for each job, its jobs get a row each instead.
 - A run with no jobs, or in which `when` and `if` rule them all out, passes.
 - Likely typos are refused before anything runs: an unknown field, template or setting, an empty pattern, a
   value that a setting or a result never has, and a cycle. An output's name can't be checked in advance.

@@ -43,8 +43,12 @@ fn word(state: State) -> Text {
   if state is :failed { "FAILED" } else { state.name }
 }
 
+// A grid that's emptier than this is harder to read than a row for each job, and far larger.
+const max_cells_per_job = 10
+
 fn grid(stage: Stage) -> List<List<Text>> {
-  if stage.template.axes.size == 1 { column_grid(stage) } else { crossed_grid(stage) }
+  if stage.template.axes.size == 1 { return column_grid(stage) }
+  crossed_grid(stage) else column_grid(stage)
 }
 
 fn row_title(settings: [Text]) -> Text { "  {settings.join(" ")}" }
@@ -60,8 +64,8 @@ fn column_grid(stage: Stage) -> List<List<Text>> {
 }
 
 // The last axis gives the columns, and the others the rows. A combination that's no job shows as
-// "-".
-fn crossed_grid(stage: Stage) -> List<List<Text>> {
+// "-". Returns none if there would be too many of those.
+fn crossed_grid(stage: Stage) -> List<List<Text>>? {
   template = stage.template
   last = template.axes.size - 1
   var rows = Map<List<Text>, Map<Text, State>>()
@@ -71,6 +75,8 @@ fn crossed_grid(stage: Stage) -> List<List<Text>> {
   }
 
   columns = template.axes[last]
+  if rows.size * columns.values.size > max_cells_per_job * template.jobs.size { return none }
+
   var table: List<List<Text>> = [[template.name]]
   for value in columns.values { table[0].push("{columns.name}={value}") }
   for settings, states in rows {
