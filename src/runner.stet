@@ -111,6 +111,9 @@ fn Runner.stop_canceled_jobs(edit self) {
 fn Runner.start_next(edit self) -> Bool {
   proved require @active.size < @max_running
   claim if not result and @active.is_empty() { @schedule.has_ended() }
+
+  // A command that may have run is always counted as a job that has started, so it can't run again.
+  claim @active.size == old @active.size + Int(result)
   claim shell.start.calls.size <= 1
   claim if result {
     shell.start called
