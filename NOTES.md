@@ -9,6 +9,19 @@
   for the whole template.
 - **Can anything stop a cleanup job?** Here only its own timeout can, or killing the runner outright. A
   second Ctrl-C doesn't.
+- **What should give way when nobody reads standard error,** as under `2>&1 | less`? Here the whole run waits,
+  so no line is lost. But meanwhile a signal cancels nothing and starts no cleanup, a job that outlasts its
+  timeout may pass, and one that's kept waiting to print may time out. It could drop lines or store them instead.
+- **Should a cleanup job with no prerequisites wait for everything else?** Here it starts at once, before the
+  work that it may be meant to clear up. Likewise a job with `"when": "failure"` and none is always skipped.
+  Both could wait for all the other templates, or be refused.
+- **Should later jobs get the outputs of a tolerated failure?** Here they do, so a job that publishes
+  `build.outputs.file` also gets the file that a failed build had named. Only cleanup jobs could get those.
+- **Is `"include": []` with no `matrix` one job, or none?** Here it's one, with no settings, as if `include`
+  were left out. So a generated list that turns out empty runs the command once, with no `$MATRIX_` variables.
+- **Should a cleanup job run if its input is too long?** Here any job fails unrun if an input is over the
+  system's limit for a variable (128 KB on Linux), which 2,000 jobs reach with 70 bytes each. Such an input
+  could be passed in a file.
 
 ## Rules that must always hold
 1. Each combination that survives the exclusions becomes exactly one job, and nothing else becomes one.
@@ -41,12 +54,14 @@
   can't begin with `MATRIX_`. A condition nests at most 1,000 deep.
 - `::output` lines count only on standard output, and aren't shown. The last value wins, and outputs are kept
   even if the job then fails or is canceled. A malformed one, or one that isn't UTF-8 or has a NUL, fails the job.
+- `::output` has to begin its line. After text with no line ending, it's shown, and sets nothing.
 - If a job is stopped or killed, or exits with a code above 128, a last line with no line ending may be half
   of one. It's shown, and sets no output.
-- An input that's too long for the system's variables (128 KB on Linux) fails the job that was to get it.
 - A job has no standard input, and fails if it reads the terminal. What it leaves running gets one second
   to end, so that a `tee` can pass on its last lines, and is then killed. So a job can't start a server for a
   later one. Until they're gone the job counts as running, so it can still time out or be canceled.
-- If standard error is closed, the run goes on. If its reader stalls, the run waits, and so do its timeouts
-  and any cancellation.
+- If standard error is closed, the run goes on.
 - All combinations are held in memory, before the exclusions. A million take about 700 MB.
+- Each job that reads an output looks through all the jobs that could have set it. In an `if`, 10,000 jobs
+  that read 10,000 take under a second, but 100,000 that read 100,000 take a minute, while signals and
+  timeouts wait.

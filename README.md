@@ -45,7 +45,7 @@ script. Only `run` is required.
 | `inputs` | Variables for the command, as in `{"VERSION": "version.outputs.number"}`. |
 | `tolerate` | `true`, or patterns. These jobs may fail without canceling anything or failing the run. |
 | `fail_fast` | A failure cancels the template's other jobs, unless this is `false`. |
-| `cleanup` | With `true`, these jobs are never canceled, and `when` defaults to `always`. |
+| `cleanup` | With `true`, these jobs are never canceled, and `when` defaults to `always`. They only wait for their prerequisites, so give them `needs`. |
 | `timeout_seconds` | A job that runs longer is stopped, and fails. There's no limit by default. |
 
 A job sets an output by printing the line `::output NAME=VALUE`. Inputs and conditions can use these values:
@@ -62,7 +62,8 @@ A condition compares them as text with `==` and `!=`, and has `not`, `and`, `or`
 
 Ctrl-C, SIGTERM or SIGHUP cancels the run. Running jobs get SIGTERM, and SIGKILL five seconds later.
 Cleanup jobs still run, once their prerequisites have stopped, however many of those signals come.
-`Ctrl-\` or SIGKILL ends everything at once, with no cleanup.
+`Ctrl-\` or SIGKILL ends everything at once, with no cleanup. Signals and timeouts are only acted on while
+standard error is being read, so send it to a file, and not to a pager.
 
 ## What's proved, and what's tested
 
@@ -77,8 +78,9 @@ These are proved for any pipeline and any order of events.
 
 **Which of them run** (src/schedule.stet, src/rules.stet, src/guarantees.stet)
 
-- No job is handed out to start twice, or before all of its prerequisites have settled. When none is
-  handed out, no job is ready.
+- No job is started twice, or before all of its prerequisites have settled. When the schedule offers no
+  job, none is ready.
+- A job that finds too many files open only fails for that if no other job is running.
 - A job is *due* if its `when` and its `if` hold, as the tables above define them. One that's due is never
   skipped, and one that isn't never runs. A failure counts however far back it was.
 - A condition or an input only reads a template whose jobs have all settled, and gets the value that the
@@ -94,12 +96,12 @@ These are proved for any pipeline and any order of events.
 - Under `fail_fast`, any other failure cancels the siblings that haven't started, and marks the running
   ones to be stopped. That their commands then do stop is only tested.
 - A job is only canceled in that way, or with the whole run. A cleanup job never is, and no other job is
-  handed out after the run is canceled. That a signal cancels the run is only tested.
+  started after the run is canceled. That a signal cancels the run is only tested.
 
 **How a run ends** (src/schedule.stet, src/runner.stet)
 
 - The schedule can't get stuck: choosing a job never loops forever, and if none is running and none can
-  start, all have settled. The runner waits for exactly the jobs that were handed out, at most `--jobs` at
+  start, all have settled. The runner waits for exactly the jobs that were started, at most `--jobs` at
   once, and only returns when every job has settled. That the commands end, and that the runner sees them
   end, isn't proved: a job with no timeout can run forever.
 - A job only passes if its command exited with 0. The runner's one call that stops a command is only made
@@ -115,4 +117,5 @@ The rest is only tested: reading the file, starting the real commands with their
 grid, the exit codes, and that nothing panics. src/model.tests writes generated pipelines with settings,
 conditions, inputs and outputs as files, and compares each step of the schedule with a separate model. Other
 tests send a signal at each half second of a run, simulate children that crash or hang, and run the built
-program under a stream of Ctrl-Cs, on 2,000 real jobs and on 100,000 combinations.
+program under a stream of Ctrl-Cs, short of open files, with jobs that print through `tee`, on 2,000 real
+jobs and on 100,000 combinations.

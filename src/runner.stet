@@ -27,7 +27,7 @@ type Runner {
   problems: Map<JobId, Text> = Map(),
   signal: SignalKind? = none,
 }
-  // The runner waits for just those jobs that the schedule has handed out and not seen end.
+  // The runner waits for just those jobs that the schedule has seen start and not end.
   claim every id: JobId { @active.has(id) == (@schedule.activity(id) is :active) }
   claim @active.size <= @max_running
   claim @schedule.is_canceled == (@signal is not none)
