@@ -50,7 +50,7 @@ proof fn stays_due(template: Template, before: [Stage], after: [Stage], follows_
         and operand_value(each.right, template, job, after)
           == operand_value(each.right, template, job, before)
     } by {
-      value_stays(each.left, template, job, before, after)
+      value_stays(each.left, template, job, before, after)   // It only reads settled templates.
       value_stays(each.right, template, job, before, after)  // Both sides, for the same reason.
     }
   }
