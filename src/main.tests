@@ -482,3 +482,25 @@ test "whichever children crash or hang, the cleanup runs last, and the verdict f
     }
   })
 }
+
+test "an empty list of inclusions runs nothing, and what needs it is skipped" {
+  templates = [
+    `"pack": {"include": [], "run": "fail"}, "ship": {"needs": ["pack"], "run": "fail"}`,
+    `"lint": {"matrix": {"v": ["1"]}, "include": [], "run": "pass"}`,
+  ]
+
+  with_pipeline(templates.join(", "), () => {
+    result = run_command("--jobs 4 p.json")
+    expect result.exit_code == 0 and variables() == ["MATRIX_V=1"]
+    expect result.stdout == """
+      pack  no jobs
+      ship  skipped
+
+      lint
+        v=1  passed
+
+      Verdict: passed (1 passed, 1 skipped)
+
+      """
+  })
+}
