@@ -9,7 +9,7 @@ import ./stage { Ending, Result, State }
 // Settings and outputs have the same two values, so that they're often equal.
 type Word = x | y
 type Output = a | b
-type Axes = plain | os | cpu | os_cpu | cpu_os
+type Axes = plain | empty_list | os | cpu | os_cpu | cpu_os
 type Role = ordinary | tolerated | excluded
 
 // One combination, and the value that its job gives each Output.
@@ -42,10 +42,11 @@ data Shape {
 data ModelJob { settings: List<(Text, Word)>, cell: Cell }
 
 fn Shape.axis_names(self) -> List<Text> {
-  if @axes is :plain { [] } else { @axes.name.split('_').map(name => copy name) }
+  if @axes is :plain | :empty_list { [] } else { @axes.name.split('_').map(name => copy name) }
 }
 
 fn Shape.combinations(self) -> List<ModelJob> {
+  if @axes is :empty_list { return [] }
   names = @axis_names()
   rows: List<List<Word>> = match names.size {
     0 => [[]]
@@ -136,6 +137,8 @@ fn Shape.written(self, position: Size) -> Text {
   ]
   if @axes is :plain {
     fields.push(("tolerate", "{@cells[0].role is :tolerated}"))
+  } else if @axes is :empty_list {
+    fields.push(("include", "[]"))
   } else {
     fields.push(("matrix", object(@axis_names().map(name => (copy name, copy `["x", "y"]`)))))
     fields.push(("exclude", @patterns(:excluded)))

@@ -33,6 +33,31 @@ test "inclusions need no matrix" {
   expect labels(`"include": [{"os": "a"}, {"os": "b"}]`) == "t (os=a); t (os=b)"
 }
 
+type Package = a | b | c
+
+test "a template that lists its packages has one job for each, and no other" (
+  in_matrix: List<Package>?,
+  included: List<Package>,
+) {
+  quoted = in_matrix.map(packages => packages.map(each => json.quote(each.name)).join(", "))
+  matrix: Text = if quoted is some(values) {
+    `"matrix": {"pkg": [` + values + "]}, "
+  } else if included.is_empty() {
+    each("", `"matrix": null, `, `"matrix": {}, `)
+  } else {
+    each("", `"matrix": null, `)
+  }
+
+  inclusions = included.map(each => `{"pkg": ` + json.quote(each.name) + "}").join(", ")
+  packages = Set.of((in_matrix else []) + included).keys()
+  expect labels(matrix + `"include": [` + inclusions + "]")
+    == packages.map(each => "t (pkg={each.name})").join("; ")
+}
+
+test "a template with no settings and no list is one job" {
+  expect labels(each(`"matrix": {}`, `"include": null`, `"matrix": {}, "include": null`)) == "t"
+}
+
 test "a file that isn't a pipeline is refused" {
   expect refusal(`{`) == "line 1, column 2: must be JSON, but ends too soon"
   expect refusal(`{}`) == "templates: is needed"
