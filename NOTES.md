@@ -17,8 +17,6 @@
   Both could wait for all the other templates, or be refused.
 - **Should later jobs get the outputs of a tolerated failure?** Here they do, so a job that publishes
   `build.outputs.file` also gets the file that a failed build had named. Only cleanup jobs could get those.
-- **Is `"include": []` with no `matrix` one job, or none?** Here it's one, with no settings, as if `include`
-  were left out. So a generated list that turns out empty runs the command once, with no `$MATRIX_` variables.
 - **Should a cleanup job run if its input is too long?** Here any job fails unrun if an input is over the
   system's limit for a variable (128 KB on Linux), which 2,000 jobs reach with 70 bytes each. Such an input
   could be passed in a file.
@@ -38,6 +36,8 @@
 - A value that's listed twice, or included again, still gives one job. Values are text, so `1` and `"1"` are
   the same, and `3.10` stays `3.10`.
 - A template with no combinations left counts as skipped, so what needs its success is skipped too.
+- An empty `include` names no settings, so without a `matrix`, a pattern, condition or input that names one is
+  refused.
 - Being canceled isn't a failure, so it doesn't set off a cleanup job whose `when` is `failure`.
 - A cleanup job that fails fails the run, unless it's tolerated. A run that both failed and was canceled has
   the verdict "failed", and still ends by its signal.

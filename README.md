@@ -37,7 +37,7 @@ script. Only `run` is required.
 |-|-|
 | `run` | The command, for `sh -e`, in the current folder. |
 | `matrix` | The values of each setting. A job gets the setting `os` as `$MATRIX_OS`. |
-| `include` | More combinations, each with a value for every setting. It can be used without `matrix`. |
+| `include` | More combinations, each with a value for every setting. It can be used without `matrix`. If `matrix` is left out or empty, `[]` gives no jobs. |
 | `exclude` | Patterns such as `{"os": "mac"}`. A combination that matches one is dropped, even an included one. |
 | `needs` | The prerequisites: templates whose jobs must all settle first. One that's mentioned in `if` or `inputs` is a prerequisite too. |
 | `when` | `success` (the default): every prerequisite passed, and nothing before them failed. `failure`: a prerequisite failed, or something before it did. `always`: either way. |

@@ -16,6 +16,8 @@ pub data Matrix {
   axes: List<Axis> = [],
   inclusions: List<Combination> = [],
   exclusions: List<Pattern> = [],
+  // Whether the inclusions are all the combinations, even if there are none of them.
+  is_list: Bool = false,
 }
 
 pub fn Pattern.matches(self, combination: [Text]) -> Bool {
@@ -31,7 +33,8 @@ pub fn Matrix.expand(self) -> List<Combination> {
   claim result.all_distinct(combination => combination)
   claim every combination: Combination { result.has(combination) == survives(self, combination) }
 
-  candidates = Set.of(product(@axes) + @inclusions).keys()
+  crossed: List<Combination> = if @is_list { [] } else { product(@axes) }
+  candidates = Set.of(crossed + @inclusions).keys()
   candidates.filter(combination => not @exclusions.any(pattern => pattern.matches(combination)))
 }
 
@@ -75,6 +78,7 @@ pub spec fn is_match(pattern: Pattern, combination: [Text]) -> Bool {
 }
 
 pub spec fn survives(matrix: Matrix, combination: Combination) -> Bool {
-  (is_drawn_from(matrix.axes, combination) or matrix.inclusions.has(combination))
+  (matrix.inclusions.has(combination)
+      or (not matrix.is_list and is_drawn_from(matrix.axes, combination)))
     and every pattern in matrix.exclusions { not is_match(pattern, combination) }
 }

@@ -195,6 +195,8 @@ fn read_matrix(template: Node) -> Matrix {
     matrix.axes = first.entries().map(member => Axis { name: axis_name(member), values: [] })
   }
 
+  matrix.is_list =
+    template.at("include").has_value() and matrix.axes.all(axis => axis.values.is_empty())
   matrix.inclusions = inclusions.map(item => read_combination(item, matrix.axes))
   axes = matrix.all_axes()
   matrix.exclusions = optional_items(template.at("exclude")).map(item => read_pattern(item, axes))
