@@ -504,3 +504,13 @@ test "an empty list of inclusions runs nothing, and what needs it is skipped" {
       """
   })
 }
+
+test "a cleanup job or an alert with no prerequisites is refused" {
+  (name, fields) = each(("tidy", `"cleanup": true`), ("alert", `"when": "failure", "needs": []`))
+  with_pipeline(`"work": {"run": "fail"}, "` + name + `": {"run": "pass", ` + fields + "}", () => {
+    result = run_command("{each("--jobs 4", "--list")} p.json")
+    expect result.exit_code == 2 and result.stdout.is_empty() and Exec.calls.is_empty()
+    expect result.stderr.starts_with("matrix: templates.{name}: ")
+    expect result.stderr.ends_with("so give it \"needs\"\n")
+  })
+}
