@@ -52,6 +52,15 @@ fn read_plan(root: Node) -> Plan {
     }
   }
 
+  // No cleanup job starts at once, and no job waits for a failure that nothing could have.
+  claim if succeeds {
+    every template in result.templates {
+      if template.prerequisites.is_empty() {
+        not template.is_cleanup and template.when is not :failure
+      }
+    }
+  }
+
   root.deny_unknown_names(["templates"])
   members = members_of(root)
   if members.is_empty() { fail mistake(root.at("templates"), "can't be empty") }

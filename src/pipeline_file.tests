@@ -133,6 +133,29 @@ test "a cleanup job always runs unless it says otherwise, and can't fail fast" {
     == "fail_fast: can't be true for cleanup jobs"
 }
 
+test "a template is refused exactly when it has to follow another, and names none" {
+  is_cleanup = each(false, true)
+  when = each("null", `"success"`, `"failure"`, `"always"`)
+  (link, names_another) = each(
+    (`"needs": null`, false),
+    (`"needs": []`, false),
+    (`"if": "'a' == 'a'"`, false),
+    (`"matrix": {"a": [1]}, "inputs": {"V": "matrix.a"}`, false),
+    (`"include": []`, false),
+    (`"needs": ["a"]`, true),
+    (`"needs": [], "if": "a.outputs.v == ''"`, true),
+    (`"inputs": {"V": "a.result"}`, true),
+  )
+
+  fields = "\"cleanup\": {is_cleanup}, \"when\": {when}, {link}"
+  answer = refusal(`{"templates": {"a": {"run": "a"}, "t": {"run": "t", ` + fields + "}}}")
+  if names_another or not (is_cleanup or when == `"failure"`) {
+    expect answer == "accepted"
+  } else {
+    expect answer.starts_with("templates.t: ") and answer.ends_with(`so give it "needs"`)
+  }
+}
+
 test "a template that an input mentions becomes a prerequisite" {
   source = `{"templates": {"a": {"run": "a", "inputs": {"V": "b.outputs.v"}}, "b": {"run": "b"}}}`
   template = parse(source).templates[0]
