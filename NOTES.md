@@ -12,9 +12,6 @@
 - **What should give way when nobody reads standard error,** as under `2>&1 | less`? Here the whole run waits,
   so no line is lost. But meanwhile a signal cancels nothing and starts no cleanup, a job that outlasts its
   timeout may pass, and one that's kept waiting to print may time out. It could drop lines or store them instead.
-- **Should a cleanup job with no prerequisites wait for everything else?** Here it starts at once, before the
-  work that it may be meant to clear up. Likewise a job with `"when": "failure"` and none is always skipped.
-  Both could wait for all the other templates, or be refused.
 - **Should later jobs get the outputs of a tolerated failure?** Here they do, so a job that publishes
   `build.outputs.file` also gets the file that a failed build had named. Only cleanup jobs could get those.
 - **Should a cleanup job run if its input is too long?** Here any job fails unrun if an input is over the

@@ -40,12 +40,12 @@ script. Only `run` is required.
 | `include` | More combinations, each with a value for every setting. It can be used without `matrix`. If `matrix` is left out or empty, `[]` gives no jobs. |
 | `exclude` | Patterns such as `{"os": "mac"}`. A combination that matches one is dropped, even an included one. |
 | `needs` | The prerequisites: templates whose jobs must all settle first. One that's mentioned in `if` or `inputs` is a prerequisite too. |
-| `when` | `success` (the default): every prerequisite passed, and nothing before them failed. `failure`: a prerequisite failed, or something before it did. `always`: either way. |
+| `when` | `success` (the default): every prerequisite passed, and nothing before them failed. `failure`: a prerequisite failed, or something before it did. It's refused if there are no prerequisites. `always`: either way. |
 | `if` | A further condition, asked for each combination. The job is skipped if it's false. |
 | `inputs` | Variables for the command, as in `{"VERSION": "version.outputs.number"}`. |
 | `tolerate` | `true`, or patterns. These jobs may fail without canceling anything or failing the run. |
 | `fail_fast` | A failure cancels the template's other jobs, unless this is `false`. |
-| `cleanup` | With `true`, these jobs are never canceled, and `when` defaults to `always`. They only wait for their prerequisites, so give them `needs`. |
+| `cleanup` | With `true`, these jobs are never canceled, and `when` defaults to `always`. They only wait for their prerequisites, and are refused if they have none. |
 | `timeout_seconds` | A job that runs longer is stopped, and fails. There's no limit by default. |
 
 A job sets an output by printing the line `::output NAME=VALUE`. Inputs and conditions can use these values:
@@ -74,7 +74,8 @@ These are proved for any pipeline and any order of events.
 - A template has exactly one job for each combination that survives the exclusions, and no other. A job
   is tolerated exactly when a `tolerate` pattern matches it. Both start from the matrix and the patterns
   as they were read. Reading those from the JSON is only tested.
-- No pipeline with a cycle is accepted. That one without a cycle is accepted is only tested.
+- No pipeline is accepted that has a cycle, or in which a cleanup job, or a job whose `when` is `failure`, has
+  no prerequisites. That the others are accepted is only tested.
 
 **Which of them run** (src/schedule.stet, src/rules.stet, src/guarantees.stet)
 

@@ -164,10 +164,11 @@ test "the outcomes are printed as grids" {
 }
 
 // Runs three siblings, two at a time, of which the first fails while the second is running. Another
-// template needs them.
+// template needs them, and they may need one that has no jobs.
 fn expect_siblings(fields: Str, exit_code: Int, states: Str) {
   siblings = `"t": {"run": "slow", "matrix": {"n": [1, 2, 3]}` + fields + "}"
-  with_pipeline(siblings + `, "next": {"run": "pass", "needs": ["t"]}`, () => {
+  others = `"next": {"run": "pass", "needs": ["t"]}, "nothing": {"run": "pass", "include": []}`
+  with_pipeline("{siblings}, {others}", () => {
     Exec.register_once("sh", Script { steps: [:sleep(1s)], code: 7 })
     result = run_command("-j 2 p.json")
     expect result.exit_code == exit_code
@@ -223,7 +224,8 @@ test "a signal cancels all but the cleanup jobs" {
 }
 
 test "a cleanup job that's running survives any number of signals" {
-  with_pipeline(`"tidy": {"run": "slow", "cleanup": true}`, () => {
+  templates = `"a": {"run": "pass"}, "tidy": {"run": "slow", "needs": ["a"], "cleanup": true}`
+  with_pipeline(templates, () => {
     process = start_command("p.json")
     for signal in [SignalKind.int, :int, :term, :hup] {
       wait(10s)
@@ -231,7 +233,7 @@ test "a cleanup job that's running survives any number of signals" {
     }
 
     expect process.wait_for_exit(1m) == 130
-    expect states_in(process.stdout()) == "passed" and Exec.signals.is_empty()
+    expect states_in(process.stdout()) == "passed passed" and Exec.signals.is_empty()
   })
 }
 
@@ -313,7 +315,7 @@ test "a job that ignores SIGTERM is killed before its cleanup starts" {
 }
 
 test "a cleanup job that fails fails the run, but its siblings go on" {
-  expect_siblings(`, "cleanup": true`, 1, "FAILED passed passed skipped")
+  expect_siblings(`, "cleanup": true, "needs": ["nothing"]`, 1, "FAILED passed passed skipped")
 }
 
 test "a job reads the outputs of the jobs that share its settings" {

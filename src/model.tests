@@ -76,6 +76,30 @@ fn Shape.question(self, position: Size) -> Question? {
   question
 }
 
+fn Shape.prerequisites(self, position: Size) -> List<Size> {
+  condition = @question(position).map(question => question.written(self, position)) else ""
+  var found = List<Size>()
+  for source, link in @links[..position] {
+    if link is not :unrelated or condition.contains("t{source}.") { found.push(source) }
+  }
+
+  found
+}
+
+// A cleanup job, or one that waits for a failure, is refused without a prerequisite. So it's given
+// one, unless it comes first, and then it's made an ordinary job.
+fn Shape.accepted(self, position: Size) -> Shape {
+  var shape = self
+  if position == 0 {
+    shape.is_cleanup = false
+    if @when == When.failure { shape.when = none }
+  } else if (@is_cleanup or @when == When.failure) and @prerequisites(position).is_empty() {
+    shape.links[0] = :needed
+  }
+
+  shape
+}
+
 fn Question.asks_result(self) -> Bool {
   match self {
     :neither(left, right) | :both(left, right) => left.asks_result() or right.asks_result()
@@ -191,14 +215,7 @@ fn Model.read_plan(self) -> Plan {
 }
 
 fn Model.prerequisites(self, position: Size) -> List<Size> {
-  shape = @shapes[position]
-  condition = shape.question(position).map(question => question.written(shape, position)) else ""
-  var found = List<Size>()
-  for source, link in shape.links[..position] {
-    if link is not :unrelated or condition.contains("t{source}.") { found.push(source) }
-  }
-
-  found
+  @shapes[position].prerequisites(position)
 }
 
 fn Model.has(self, position: Size, wanted: [State]) -> Bool {
@@ -379,7 +396,8 @@ test "agrees with the model in any order of events, and every job settles" (
   endings: List<(u8, Ending, Bool)>,
   cancel_at: u8?,
 ) {
-  var model = Model { shapes: copy shapes[..], is_reversed, states: shapes.map(_ => none) }
+  accepted = List.filled_by(shapes.size, position => shapes[position].accepted(position))
+  var model = Model { shapes: accepted, is_reversed, states: shapes.map(_ => none) }
   var schedule = Schedule.new(model.read_plan())
 
   // There are at most 20 jobs, and each round ends one if any can run.

@@ -45,6 +45,11 @@ spec fn has_jobs_of(template: Template, node: Node) -> Bool {
     and are_jobs_of(template.jobs, matrix, tolerated)
 }
 
+// No cleanup job starts at once, and no job waits for a failure that nothing could have.
+spec fn has_something_to_follow(template: Template) -> Bool {
+  if template.is_cleanup or template.when is :failure { not template.prerequisites.is_empty() }
+}
+
 fn read_plan(root: Node) -> Plan {
   claim if succeeds {
     result.templates.size == members_of(root).size and every position, member in members_of(root) {
@@ -52,13 +57,8 @@ fn read_plan(root: Node) -> Plan {
     }
   }
 
-  // No cleanup job starts at once, and no job waits for a failure that nothing could have.
   claim if succeeds {
-    every template in result.templates {
-      if template.prerequisites.is_empty() {
-        not template.is_cleanup and template.when is not :failure
-      }
-    }
+    every template in result.templates { has_something_to_follow(template) }
   }
 
   root.deny_unknown_names(["templates"])
@@ -80,7 +80,9 @@ fn read_plan(root: Node) -> Plan {
 fn members_of(root: Node) -> List<json.Member> { root.at("templates").entries().list() }
 
 fn read_template(name: Str, node: Node, positions: Positions) -> Template {
-  claim if succeeds { has_jobs_of(result, node) }
+  claim if succeeds {
+    has_jobs_of(result, node) and has_something_to_follow(result)
+  }
 
   if not plan.is_name(name) {
     fail mistake(node, "a name can only have letters, digits, _ and -")
@@ -109,7 +111,7 @@ fn read_template(name: Str, node: Node, positions: Positions) -> Template {
   mentioned =
     (condition.operands() + inputs.map(input => input.value)).filter_map(each => each.mentioned())
 
-  Template {
+  template = Template {
     name,
     command: read_code(node.at("run")),
     axes,
@@ -123,6 +125,18 @@ fn read_template(name: Str, node: Node, positions: Positions) -> Template {
     timeout: node.at("timeout_seconds").opt_int(min: 1).map(n => Duration.from_seconds(n))
       else forever,
   }
+
+  if template.prerequisites.is_empty() {
+    if when is :failure {
+      fail mistake(node, `has no failure to wait for, so give it "needs"`)
+    }
+
+    if is_cleanup {
+      fail mistake(node, `would clean up before the work, so give it "needs"`)
+    }
+  }
+
+  template
 }
 
 // No argument or variable can hold a NUL.

@@ -127,8 +127,9 @@ test "a job is tolerated if it has all the settings of any one pattern, even an 
 }
 
 test "a cleanup job always runs unless it says otherwise, and can't fail fast" {
-  expect template_with(`"cleanup": true`).when == :always
-  expect template_with(`"cleanup": true, "when": "failure"`).when == :failure
+  (field, when) = each(("", When.always), (`, "when": "failure"`, :failure))
+  tidy = `{"run": "t", "needs": ["a"], "cleanup": true` + field + "}"
+  expect parse(`{"templates": {"a": {"run": "a"}, "t": ` + tidy + "}}").templates[1].when == when
   expect field_refusal(`"cleanup": true, "fail_fast": true`)
     == "fail_fast: can't be true for cleanup jobs"
 }

@@ -57,7 +57,13 @@ def cleanup_runs_after_the_reader_has_gone():
 
 def ctrl_c_spares_cleanup_jobs_as_they_start():
     runner = start({
-        "tidy": {"matrix": {"n": list(range(200))}, "cleanup": True, "run": "echo $MATRIX_N >> cleaned"},
+        "nothing": {"include": [], "run": "true"},
+        "tidy": {
+            "needs": ["nothing"],
+            "matrix": {"n": list(range(200))},
+            "cleanup": True,
+            "run": "echo $MATRIX_N >> cleaned",
+        },
     }, "--jobs", "8", stdout=subprocess.PIPE, stderr=subprocess.DEVNULL, text=True)
     wait_for_file("cleaned")
     deadline = time.monotonic() + 30

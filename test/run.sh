@@ -97,7 +97,8 @@ expect_text out "FAILED use: couldn't run sh"
 cat > crowded.json <<'END'
 {"templates": {
   "try": {"matrix": {"a": [1, 2, 3, 4, 5], "b": [1, 2, 3, 4, 5]}, "tolerate": true, "run": "sleep 0.1"},
-  "tidy": {"cleanup": true, "run": "true"}
+  "nothing": {"include": [], "run": "true"},
+  "tidy": {"cleanup": true, "needs": ["nothing"], "run": "true"}
 }}
 END
 (ulimit -n 64; expect_exit 0 "$PROGRAM" --jobs 30 crowded.json)
