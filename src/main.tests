@@ -516,3 +516,37 @@ test "a cleanup job or an alert with no prerequisites is refused" {
     expect result.stderr.ends_with("so give it \"needs\"\n")
   })
 }
+
+// Runs these templates after two builds that each name their file. The second is a tolerated
+// failure.
+fn run_after_builds(templates: [Text], check: fn(CommandResult)) {
+  build = `"build": {"matrix": {"os": ["linux", "win"]}, "tolerate": [{"os": "win"}], "run": "b"}`
+  with_pipeline("{build}, {templates.join(", ")}", () => {
+    Exec.register_once("sh", Script { steps: [:stdout("::output file=linux.zip\n")] })
+    Exec.register_once("sh", Script { steps: [:stdout("::output file=win.zip\n")], code: 1 })
+    check(run_command("--jobs 4 p.json"))
+  })
+}
+
+test "a broken build isn't published, but it's summed up and cleared away" {
+  reads = `"inputs": {"F": "build.outputs.file"}, "run": "pass"}`
+  templates = [
+    `"publish": {` + reads,
+    `"summary": {"when": "always", ` + reads,
+    `"tidy": {"cleanup": true, "when": "success", ` + reads,
+  ]
+
+  run_after_builds(templates, result => {
+    expect variables()[2..] == ["F=linux.zip", "F=linux.zip\nwin.zip", "F=linux.zip\nwin.zip"]
+    expect result.exit_code == 0
+    expect states_in(result.stdout) == "passed tolerated passed passed passed"
+  })
+}
+
+test "a broken build's output doesn't meet a condition" {
+  sign =
+    `"sign": {"matrix": {"os": ["linux", "win"]}, "if": "build.outputs.file != ''", "run": "pass"}`
+  run_after_builds([sign], result => {
+    expect result.exit_code == 0 and states_in(result.stdout) == "passed tolerated passed skipped"
+  })
+}
