@@ -86,3 +86,14 @@ pub proof fn tolerated_failures_are_harmless(schedule: Schedule, position: Size)
 
   if stage.is_open { no_failure_is_invented(schedule, position) }
 }
+
+// Each line that an ordinary job whose `when` is `success` reads, in an input or a condition, was
+// set by a job that wasn't a tolerated failure.
+pub proof fn nothing_broken_is_published(source: Stage, name: Str, reader: Template, job: Job) {
+  require not reader.is_cleanup, reader.when is :success
+  claim every line in output_lines(source.template, source.outputs, name, reader, job) {
+    any position, given in source.outputs {
+      given.get(name) == line and source.states[position] is not :tolerated
+    }
+  }
+}

@@ -240,11 +240,15 @@ fn Model.job(self, id: JobId) -> ModelJob { @shapes[id.stage].jobs()[id.job] }
 
 fn Model.output(self, source: Size, output: Output, reader: JobId) -> Text {
   own = @job(reader).settings
+  shape = @shapes[reader.stage]
+  sees_tolerated = shape.is_cleanup or shape.runs_on() is :failure | :always
   var lines = List<Text>()
   for position, job in @shapes[source].jobs() {
     disagrees =
       job.settings.any(theirs => own.any(ours => ours.0 == theirs.0 and ours.1 != theirs.1))
-    if disagrees or not @ended.has(JobId { stage: source, job: position }) { continue }
+    id = JobId { stage: source, job: position }
+    if disagrees or not @ended.has(id) { continue }
+    if not sees_tolerated and @jobs_in([:tolerated]).has(id) { continue }
     if job.cell.outputs[Int(output)] is some(word) { lines.push_unique(word.name) }
   }
 

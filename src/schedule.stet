@@ -3,9 +3,11 @@ part guarantees, proofs/schedule
 
 import ./condition { Condition }
 import ./operand { Operand }
-import ./plan { Plan, Template, When, ranks_above }
+import ./plan { Job, Plan, Template, When, ranks_above }
 import ./rules { answers, is_due, meets_when, operand_value }
-import ./stage { Activity, Ending, Stage, State, is_unmoved, only_advances, siblings_follow }
+import ./stage {
+  Activity, Ending, Stage, State, is_unmoved, only_advances, output_lines, siblings_follow,
+}
 
 // A job, by the positions of its template in the plan and of its combination in the template.
 pub data JobId { stage: Size, job: Size }
