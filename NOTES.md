@@ -12,8 +12,6 @@
 - **What should give way when nobody reads standard error,** as under `2>&1 | less`? Here the whole run waits,
   so no line is lost. But meanwhile a signal cancels nothing and starts no cleanup, a job that outlasts its
   timeout may pass, and one that's kept waiting to print may time out. It could drop lines or store them instead.
-- **Should later jobs get the outputs of a tolerated failure?** Here they do, so a job that publishes
-  `build.outputs.file` also gets the file that a failed build had named. Only cleanup jobs could get those.
 - **Should a cleanup job run if its input is too long?** Here any job fails unrun if an input is over the
   system's limit for a variable (128 KB on Linux), which 2,000 jobs reach with 70 bytes each. Such an input
   could be passed in a file.
@@ -28,6 +26,7 @@
 7. A job is only skipped if its `when` or its `if` rules it out, and then it never runs.
 8. A failure under `fail_fast` that isn't tolerated cancels the siblings that haven't ended.
 9. If its commands end, so does a run, and then every job has settled.
+10. Nothing that a tolerated failure set reaches an ordinary job whose `when` is `success`.
 
 ## Other rules that a user would notice
 - A value that's listed twice, or included again, still gives one job. Values are text, so `1` and `"1"` are

@@ -54,7 +54,7 @@ A job sets an output by printing the line `::output NAME=VALUE`. Inputs and cond
 |-|-|
 | `'text'` | Itself. Write `''` for a quote. |
 | `matrix.os` | This job's setting. |
-| `build.outputs.file` | An output, or empty text if it was never set. If `build` has a matrix, it comes from the jobs that agree with this one on the settings that both have, with one line for each different value. |
+| `build.outputs.file` | An output, or empty text if it was never set. If `build` has a matrix, it comes from the jobs that agree with this one on the settings that both have, with one line for each different value. What a tolerated failure set counts as never set, except for cleanup jobs and jobs whose `when` is `failure` or `always`. |
 | `build.result` | `failed` if any of its jobs did, or else `canceled` if any was, `skipped` if all were, and otherwise `passed`. A tolerated failure counts as passed. In `if`, it needs `when` to be `failure` or `always`. |
 
 A condition compares them as text with `==` and `!=`, and has `not`, `and`, `or` and parentheses, as in
@@ -93,7 +93,8 @@ These are proved for any pipeline and any order of events.
 **Failing and canceling** (src/stage.stet, src/guarantees.stet)
 
 - A tolerated job never counts as failed, and its end leaves its siblings as they were. Its failure counts
-  as passed for the templates that follow.
+  as passed for the templates that follow, but its outputs reach no input or condition of an ordinary job
+  whose `when` is `success`.
 - Under `fail_fast`, any other failure cancels the siblings that haven't started, and marks the running
   ones to be stopped. That their commands then do stop is only tested.
 - A job is only canceled in that way, or with the whole run. A cleanup job never is, and no other job is

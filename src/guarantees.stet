@@ -91,7 +91,9 @@ pub proof fn tolerated_failures_are_harmless(schedule: Schedule, position: Size)
 // set by a job that wasn't a tolerated failure.
 pub proof fn nothing_broken_is_published(source: Stage, name: Str, reader: Template, job: Job) {
   require not reader.is_cleanup, reader.when is :success
-  claim every line in output_lines(source.template, source.outputs, name, reader, job) {
+  claim every line in output_lines(
+    source.template, source.states, source.outputs, name, reader, job,
+  ) {
     any position, given in source.outputs {
       given.get(name) == line and source.states[position] is not :tolerated
     }

@@ -47,8 +47,10 @@ pub spec fn operand_value(
     :literal(text) => text
     :setting(axis) if axis < job.values.size => job.values[axis]
     :result(source) if source < stages.size => result_of(stages[source].states).name
-    :output(source, name) if source < stages.size =>
-      output_lines(stages[source].template, stages[source].outputs, name, template, job).join("\n")
+    :output(source, name) if source < stages.size => {
+      stage = stages[source]
+      output_lines(stage.template, stage.states, stage.outputs, name, template, job).join("\n")
+    }
     else => []
   }
 }

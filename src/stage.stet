@@ -133,16 +133,19 @@ pub spec fn result_of(states: [State]) -> Result {
 }
 
 // Returns the different values of this output, one to a line, from the jobs that agree with the one
-// that reads it. They're in the order of the jobs, so it doesn't matter which finished first.
+// that reads it. They're in the order of the jobs, so it doesn't matter which finished first. What
+// a tolerated failure set is only given to jobs that are there to deal with failures.
 pub fn Stage.output(self, name: Str, reader: Template, reading_job: Job) -> Text {
-  claim result == output_lines(@template, @outputs, name, reader, reading_job).join("\n")
+  claim result == output_lines(@template, @states, @outputs, name, reader, reading_job).join("\n")
 
   wanted = @template.agreeing_with(reader, reading_job)
+  hides_failures = reader.when is :success and not reader.is_cleanup
   var values = Set<Text>()
   for position, job in @template.jobs {
     invariant values.keys()
-      == output_lines(@template, @outputs[..position], name, reader, reading_job)
+      == output_lines(@template, @states, @outputs[..position], name, reader, reading_job)
 
+    if hides_failures and @states[position] is :tolerated { continue }
     if wanted.matches(job.values) and @outputs[position].get(name) is some(value) {
       values.add(value)
     }
@@ -153,6 +156,7 @@ pub fn Stage.output(self, name: Str, reader: Template, reading_job: Job) -> Text
 
 pub spec fn output_lines(
   source: Template,
+  states: [State],
   outputs: [Map<Text, Text>],
   name: Str,
   reader: Template,
@@ -165,18 +169,25 @@ pub spec fn output_lines(
       given.get(name) == value
         and source.jobs.get(position) is some(job)
         and agree(source, job, reader, reading_job)
+        and may_read(reader, states.get(position))
     }
   }
 
   last = outputs.last() else return []
-  earlier = output_lines(source, outputs[..outputs.size - 1], name, reader, reading_job)
+  earlier = output_lines(source, states, outputs[..outputs.size - 1], name, reader, reading_job)
   job = source.jobs.get(outputs.size - 1) else return earlier
   value = last.get(name) else return earlier
+  if not may_read(reader, states.get(outputs.size - 1)) { return earlier }
   if agree(source, job, reader, reading_job) and not earlier.has(value) {
     earlier + [value]
   } else {
     earlier
   }
+}
+
+// Whether this template's jobs get the outputs of a job that ended in this state.
+pub spec fn may_read(reader: Template, state: State?) -> Bool {
+  state != State.tolerated or reader.is_cleanup or reader.when is :failure | :always
 }
 
 // Queues the jobs that should run, and skips the others.

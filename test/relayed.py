@@ -27,7 +27,7 @@ exit $MATRIX_CODE
 matrix = {"relay": list(RELAYS), "delay": DELAYS, "code": CODES}
 Path("p.json").write_text(json.dumps({"templates": {
     "make": {"matrix": matrix, "tolerate": [{"code": 1}], "run": "bash ./$MATRIX_RELAY"},
-    "use": {"inputs": {"NAMES": "make.outputs.name"}, "run": 'echo "$NAMES" > names'},
+    "use": {"when": "always", "inputs": {"NAMES": "make.outputs.name"}, "run": 'echo "$NAMES" > names'},
 }}))
 run = subprocess.run([os.environ["PROGRAM"], "--jobs", "8", "p.json"], capture_output=True, text=True, timeout=50)
 assert run.stdout.endswith("Verdict: passed (16 passed, 15 tolerated)\n"), run.stdout
