@@ -27,6 +27,8 @@
 8. A failure under `fail_fast` that isn't tolerated cancels the siblings that haven't ended.
 9. If its commands end, so does a run, and then every job has settled.
 10. Nothing that a tolerated failure set reaches an ordinary job whose `when` is `success`.
+11. A job whose command ended by itself, before its timeout and before it was canceled, is never reported as
+    timed out or canceled.
 
 ## Other rules that a user would notice
 - A value that's listed twice, or included again, still gives one job. Values are text, so `1` and `"1"` are
@@ -55,7 +57,8 @@
   of one. It's shown, and sets no output.
 - A job has no standard input, and fails if it reads the terminal. What it leaves running gets one second
   to end, so that a `tee` can pass on its last lines, and is then killed. So a job can't start a server for a
-  later one. Until they're gone the job counts as running, so it can still time out or be canceled.
+  later one. Until they're gone the job keeps its slot, and its failure cancels no siblings. But its outcome
+  is its command's, and no timeout or cancel cuts that second short.
 - If standard error is closed, the run goes on.
 - All combinations are held in memory, before the exclusions. A million take about 700 MB.
 - Each job that reads an output looks through all the jobs that could have set it. In an `if`, 10,000 jobs

@@ -46,7 +46,7 @@ script. Only `run` is required.
 | `tolerate` | `true`, or patterns. These jobs may fail without canceling anything or failing the run. |
 | `fail_fast` | A failure cancels the template's other jobs, unless this is `false`. |
 | `cleanup` | With `true`, these jobs are never canceled, and `when` defaults to `always`. They only wait for their prerequisites, and are refused if they have none. |
-| `timeout_seconds` | A job that runs longer is stopped, and fails. There's no limit by default. |
+| `timeout_seconds` | A command that runs longer is stopped, and fails even if it then exits with 0. What it leaves running when it ends doesn't count. There's no limit by default. |
 
 A job sets an output by printing the line `::output NAME=VALUE`. Inputs and conditions can use these values:
 
@@ -106,8 +106,10 @@ These are proved for any pipeline and any order of events.
   start, all have settled. The runner waits for exactly the jobs that were started, at most `--jobs` at
   once, and only returns when every job has settled. That the commands end, and that the runner sees them
   end, isn't proved: a job with no timeout can run forever.
-- A job only passes if its command exited with 0. The runner's one call that stops a command is only made
-  for a canceled job. That nothing else cuts a command short, apart from its timeout, is only tested.
+- A job only passes if its command exited with 0. The runner's one call that cancels a command is only made
+  for a canceled job. It only cancels a command or times it out after asking whether that command has ended,
+  and being told that it hasn't. That the answer is right, that a timeout comes at the right time, and that
+  nothing else cuts a command short, are only tested.
 - The verdict is "passed" exactly when the run wasn't canceled and every job passed, was skipped or was
   tolerated, and then no job that was due was left out. It's "failed" exactly when a job failed that wasn't
   tolerated.

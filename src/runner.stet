@@ -8,7 +8,7 @@ import unix { SignalKind }
 import ./capture { Capture }
 import ./plan { Plan }
 import ./schedule { JobId, Schedule, all_advance }
-import ./shell
+import ./shell { Lookout }
 import ./stage { Ending }
 
 // How long a command has between SIGTERM and SIGKILL.
@@ -16,13 +16,21 @@ const grace = 5s
 
 pub type JobCount = Int where it >= 1
 
-// A job whose command has been started, and hasn't ended.
-type ActiveJob { label: Text, capture: Capture, was_told_to_stop: Bool = false }
+// A job that has been started, and whose processes aren't all gone.
+type ActiveJob {
+  label: Text,
+  capture: Capture,
+  deadline: MonotonicTime,
+  // Whether its command has been told to stop, or was seen to have ended. Either way its processes
+  // only have seconds left, and no later timeout or cancel concerns it.
+  is_ending: Bool = false,
+}
 
 type Runner {
   schedule: Schedule,
   max_running: JobCount,
   commands: Children<JobId>,
+  lookout: Lookout,
   active: Map<JobId, ActiveJob> = Map(),
   problems: Map<JobId, Text> = Map(),
   signal: SignalKind? = none,
@@ -52,7 +60,8 @@ pub fn run(plan: Plan, max_running: JobCount, signals: SignalQueue) -> Finished 
   // Each of these calls is only made by the method whose claims cover it.
   claim never uses shell.start except [Runner.start_next]
   claim never uses Schedule.start except [Runner.start_next]
-  claim never uses Children.stop except [Runner.stop_canceled_jobs]
+  claim never uses Children.stop except [Runner.stop_jobs]
+  claim never uses Children.set_time_limit except [Runner.stop_jobs]
   claim never uses Schedule.finish except [Runner.finish]
 
   // The commands get no input, so they need no room to queue it.
@@ -60,13 +69,15 @@ pub fn run(plan: Plan, max_running: JobCount, signals: SignalQueue) -> Finished 
     schedule: Schedule.new(plan),
     max_running,
     commands: Children<JobId>.new(0),
+    lookout: Lookout.new(),
   }
 
   loop {
     runner.start_jobs(signals)
-    runner.stop_canceled_jobs()
+    runner.stop_jobs()
     if runner.active.is_empty() { break }
-    (_, received) = tasks.race(() => runner.commands.wait(), () => signals.next())
+    wait = runner.time_to_next_deadline()
+    (_, received) = tasks.race(() => runner.commands.wait(), () => signals.next(wait))
     if received is some(signal) { runner.cancel(signal) }
     while runner.commands.next() is some(event) { runner.handle(event) }
   }
@@ -93,18 +104,37 @@ fn Runner.cancel(edit self, signal: SignalKind) {
   @schedule.cancel()
 }
 
-fn Runner.stop_canceled_jobs(edit self) {
+// Stops the commands of the jobs that are canceled or late. One that has ended by itself keeps its
+// outcome, and what it left behind keeps its time to drain.
+fn Runner.stop_jobs(edit self) {
   claim before Children<JobId>.stop(_, id) {
     (old @schedule).state(id) is :stopping
       and not (old @schedule).stages[id.stage].template.is_cleanup
+      and last Lookout.has_ended(_, _, id) returned false
   }
 
-  for id, edit job in @active {
-    if @schedule.state(id) is :stopping and not job.was_told_to_stop {
-      job.was_told_to_stop = true
-      @commands.stop(id)
-    }
+  claim before Children<JobId>.set_time_limit(_, id, _) {
+    last Lookout.has_ended(_, _, id) returned false
   }
+
+  now = Clock.monotonic()
+  for id, edit job in @active {
+    is_canceled = @schedule.state(id) is :stopping
+    if job.is_ending or (not is_canceled and now < job.deadline) { continue }
+    job.is_ending = true
+    if @lookout.has_ended(@commands, id) { continue }
+    if is_canceled { @commands.stop(id) } else { @commands.set_time_limit(id, 0s) }
+  }
+}
+
+fn Runner.time_to_next_deadline(self) -> Duration {
+  now = Clock.monotonic()
+  var time = forever
+  for _, job in @active {
+    if not job.is_ending { time = min(time, job.deadline - now) }
+  }
+
+  time
 }
 
 // Returns false if no job can start now.
@@ -124,6 +154,9 @@ fn Runner.start_next(edit self) -> Bool {
   // No job loses its turn because other jobs are using the files that it needs.
   claim if result and shell.start returned :failed(:too_many) { (old @active).is_empty() }
 
+  // A timeout given here would also count the time that's taken by what the command leaves behind.
+  claim before Children<JobId>.add(_, _, _, timeout, _) { timeout == forever }
+
   id = @schedule.next_job() else return false
   template = @schedule.stages[id.stage].template
   job = template.jobs[id.job]
@@ -135,11 +168,16 @@ fn Runner.start_next(edit self) -> Bool {
   @schedule.start(id)
   label = template.label(job)
   io.print_error("[{label}] started")
-  if not @commands.add(id, started, template.timeout, exec.StopOptions { grace }) {
+  if not @commands.add(id, started, forever, exec.StopOptions { grace }) {
     panic("the schedule never starts a job twice")
   }
 
-  @active[id] = ActiveJob { label, capture: Capture.new() }
+  @active[id] = ActiveJob {
+    label,
+    capture: Capture.new(),
+    deadline: Clock.monotonic() + template.timeout,
+  }
+
   true
 }
 

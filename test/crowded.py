@@ -29,3 +29,18 @@ for limit in range(32, 64):
     assert run.stderr.count("] started") == 60, (limit, run.stderr)
     expected = [f"{name} {n}" for name in ["work", "tidy"] for n in range(30)]
     assert sorted(Path("ran").read_text().splitlines()) == sorted(expected), limit
+
+# Even with no file to spare, a job that only leaves a helper running doesn't time out.
+Path("p.json").write_text(json.dumps({"templates": {
+    "build": {"matrix": {"n": list(range(10))}, "run": "sleep 30 & sleep 0.1", "timeout_seconds": 1},
+}}))
+runs = [
+    subprocess.Popen(
+        [os.environ["PROGRAM"], "--jobs", "10", "p.json"],
+        preexec_fn=lambda: resource.setrlimit(resource.RLIMIT_NOFILE, (limit, limit)),
+        stdout=subprocess.PIPE, stderr=subprocess.DEVNULL, text=True,
+    )
+    for limit in range(32, 38)
+]
+for report in [run.communicate(timeout=30)[0] for run in runs]:
+    assert report.endswith("Verdict: passed (10 passed)\n"), report
