@@ -9,9 +9,6 @@
   for the whole template.
 - **Can anything stop a cleanup job?** Here only its own timeout can, or killing the runner outright. A
   second Ctrl-C doesn't.
-- **What should give way when nobody reads standard error,** as under `2>&1 | less`? Here the whole run waits,
-  so no line is lost. But meanwhile a signal cancels nothing and starts no cleanup, a job that outlasts its
-  timeout may pass, and one that's kept waiting to print may time out. It could drop lines or store them instead.
 - **Should a cleanup job run if its input is too long?** Here any job fails unrun if an input is over the
   system's limit for a variable (128 KB on Linux), which 2,000 jobs reach with 70 bytes each. Such an input
   could be passed in a file.
@@ -29,6 +26,7 @@
 10. Nothing that a tolerated failure set reaches an ordinary job whose `when` is `success`.
 11. A job whose command ended by itself, before its timeout and before it was canceled, is never reported as
     timed out or canceled.
+12. Whether or not anyone is reading the log, a signal stops the ordinary jobs, and the cleanup jobs then start.
 
 ## Other rules that a user would notice
 - A value that's listed twice, or included again, still gives one job. Values are text, so `1` and `"1"` are
@@ -59,7 +57,8 @@
   to end, so that a `tee` can pass on its last lines, and is then killed. So a job can't start a server for a
   later one. Until they're gone the job keeps its slot, and its failure cancels no siblings. But its outcome
   is its command's, and no timeout or cancel cuts that second short.
-- If standard error is closed, the run goes on.
+- If standard error is closed, the run goes on. If it's only unread, the report and the exit wait for it, even
+  after a signal. A signal in that wait still cancels the run, though every job keeps its outcome.
 - All combinations are held in memory, before the exclusions. A million take about 700 MB.
 - Each job that reads an output looks through all the jobs that could have set it. In an `if`, 10,000 jobs
   that read 10,000 take under a second, but 100,000 that read 100,000 take a minute, while signals and

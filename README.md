@@ -62,8 +62,10 @@ A condition compares them as text with `==` and `!=`, and has `not`, `and`, `or`
 
 Ctrl-C, SIGTERM or SIGHUP cancels the run. Running jobs get SIGTERM, and SIGKILL five seconds later.
 Cleanup jobs still run, once their prerequisites have stopped, however many of those signals come.
-`Ctrl-\` or SIGKILL ends everything at once, with no cleanup. Signals and timeouts are only acted on while
-standard error is being read, so send it to a file, and not to a pager.
+`Ctrl-\` or SIGKILL ends everything at once, with no cleanup.
+
+The run goes on while standard error is unread, as under a pager. Its lines are kept, in order, and the report
+follows the last of them.
 
 ## What's proved, and what's tested
 

@@ -93,6 +93,14 @@ test "the lines of jobs that print at the same time stay whole" {
   })
 }
 
+test "a job's blank lines and colors are shown, but it can't take over the terminal" {
+  with_pipeline(`"a": {"run": "paints"}`, () => {
+    script("paints", Script { steps: [:stdout("\n\u{1b}[31mred\u{1b}[2J\n\n")] })
+    expect run_command("p.json").stderr
+      == "[a] started\n[a] | \n[a] | \u{1b}[31mred\\x1b[2J\n[a] | \n[a] passed\n"
+  })
+}
+
 test "a job fails if it takes too long, or can't be started" {
   with_pipeline(`"a": {"run": "slow", "timeout_seconds": 5}, "b": {"run": "broken"}`, () => {
     script("broken", Script { runnable: false })

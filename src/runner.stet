@@ -1,10 +1,10 @@
 // The event loop. It starts the jobs that the schedule hands it, and tells it how they ended.
 import children { Children }
 import exec
-import io
 import sockets { SignalQueue }
 import tasks
 import unix { SignalKind }
+import ./backlog { Backlog }
 import ./capture { Capture }
 import ./plan { Plan }
 import ./schedule { JobId, Schedule, all_advance }
@@ -31,6 +31,7 @@ type Runner {
   max_running: JobCount,
   commands: Children<JobId>,
   lookout: Lookout,
+  log: Backlog,
   active: Map<JobId, ActiveJob> = Map(),
   problems: Map<JobId, Text> = Map(),
   signal: SignalKind? = none,
@@ -51,8 +52,8 @@ pub data Finished {
   signal: SignalKind?,
 }
 
-// Runs the plan until every job has settled. A signal cancels the run, and any later one is
-// ignored.
+// Runs the plan until every job has settled and the log has been written. A signal cancels the run,
+// and any later one is ignored.
 pub fn run(plan: Plan, max_running: JobCount, signals: SignalQueue) -> Finished {
   claim result.schedule.follows(plan) and result.schedule.has_ended()
   claim result.schedule.is_canceled == (result.signal is not none)
@@ -64,20 +65,26 @@ pub fn run(plan: Plan, max_running: JobCount, signals: SignalQueue) -> Finished 
   claim never uses Children.set_time_limit except [Runner.stop_jobs]
   claim never uses Schedule.finish except [Runner.finish]
 
+  // A print would hold up the run while nobody reads it.
+  claim never uses Stderr except [Backlog.write_some]
+
   // The commands get no input, so they need no room to queue it.
   var runner = Runner {
     schedule: Schedule.new(plan),
     max_running,
     commands: Children<JobId>.new(0),
     lookout: Lookout.new(),
+    log: Backlog.new(),
   }
 
   loop {
+    runner.log.write_some()
     runner.start_jobs(signals)
     runner.stop_jobs()
-    if runner.active.is_empty() { break }
+    if runner.active.is_empty() and runner.log.is_empty() { break }
     wait = runner.time_to_next_deadline()
-    (_, received) = tasks.race(() => runner.commands.wait(), () => signals.next(wait))
+    (_, received, _) =
+      tasks.race(() => runner.commands.wait(), () => signals.next(wait), () => runner.log.wait())
     if received is some(signal) { runner.cancel(signal) }
     while runner.commands.next() is some(event) { runner.handle(event) }
   }
@@ -98,7 +105,7 @@ fn Runner.start_jobs(edit self, signals: SignalQueue) {
 }
 
 fn Runner.cancel(edit self, signal: SignalKind) {
-  io.print_error("matrix: canceled, but cleanup jobs still run (Ctrl-\\ quits without them)")
+  @log.note("matrix: canceled, but cleanup jobs still run (Ctrl-\\ quits without them)")
   if @signal is not none { return }
   @signal = signal
   @schedule.cancel()
@@ -167,7 +174,7 @@ fn Runner.start_next(edit self) -> Bool {
 
   @schedule.start(id)
   label = template.label(job)
-  io.print_error("[{label}] started")
+  @log.note("[{label}] started")
   if not @commands.add(id, started, forever, exec.StopOptions { grace }) {
     panic("the schedule never starts a job twice")
   }
@@ -183,8 +190,8 @@ fn Runner.start_next(edit self) -> Bool {
 
 fn Runner.handle(edit self, take event: children.Event<JobId>) {
   match take event {
-    :output(id, bytes) => @active[id].read(:output, bytes)
-    :error(id, bytes) => @active[id].read(:error, bytes)
+    :output(id, bytes) => @active[id].read(:output, bytes, edit @log)
+    :error(id, bytes) => @active[id].read(:error, bytes, edit @log)
     :exited(id, result) => @finish(id, result.status)
     :writable(_) => panic("no command is sent input")
   }
@@ -195,7 +202,7 @@ fn Runner.finish(edit self, id: JobId, status: exec.ExitStatus) {
   claim if status is not :exited(0) | :canceled { @schedule.state(id) is :failed | :tolerated }
 
   var job = @active.swap_remove(id) else panic("only an active job ends")
-  show(job.label, job.capture.end(was_cut_short(status)))
+  show(edit @log, job.label, job.capture.end(was_cut_short(status)))
 
   @schedule.finish(id, ending_of(status, job.capture.has_bad_output), job.capture.outputs)
   state = @schedule.state(id)
@@ -206,10 +213,10 @@ fn Runner.finish(edit self, id: JobId, status: exec.ExitStatus) {
       describe(status)
     }
 
-    io.print_error("[{job.label}] {state.name}: {problem}")
+    @log.note("[{job.label}] {state.name}: {problem}")
     @problems[id] = problem
   } else {
-    io.print_error("[{job.label}] {state.name}")
+    @log.note("[{job.label}] {state.name}")
   }
 }
 
@@ -235,13 +242,10 @@ fn describe(status: exec.ExitStatus) -> Text {
   }
 }
 
-fn ActiveJob.read(edit self, stream: capture.Stream, take bytes: List<u8>) {
+fn ActiveJob.read(edit self, stream: capture.Stream, take bytes: List<u8>, edit log: Backlog) {
   lines = @capture.add(stream, bytes)
-  show(@label, lines)
+  show(edit log, @label, lines)
 }
 
 // Whole lines are shown, so that those of jobs that run together don't get mixed up.
-fn show(label: Str, lines: [Text]) {
-  if lines.is_empty() { return }
-  io.print_error(lines.map(line => "[{label}] | {line}").join("\n"))
-}
+fn show(edit log: Backlog, label: Str, lines: [Text]) { log.add("[{label}] | ", lines) }

@@ -1,0 +1,89 @@
+// What's shown on standard error. Lines are kept until their reader takes them, so that one who
+// doesn't, such as a pager, can't hold up the run.
+import exec
+import io
+import net
+import tasks
+import unix
+
+// Lines are labeled in batches of about this size, and a turn at writing ends after so many.
+const batch_size = 64 << 10
+const batches_per_turn = 256
+
+// Lines that arrived together, each with its line ending. Their prefix is only added as they're
+// written, since it may be far longer than they are.
+type Passage { prefix: Text, lines: Text }
+
+// Bytes that are ready for standard error, and how many of them it has taken.
+type Batch { bytes: List<u8> = [], sent: Size = 0 }
+
+Batch is Stderr {
+  fn write(edit self, bytes: [u8]) -> Stderr.write {
+    @bytes.extend(bytes)
+    :done
+  }
+}
+
+pub type Backlog {
+  // Standard error, unless it couldn't be opened in a way that never blocks.
+  stream: net.ConnId?,
+  passages: Deque<Passage> = Deque(),
+  batch: Batch = Batch {},
+}
+
+pub fn Backlog.new() -> Backlog {
+  Backlog { stream: if Exec.standard_stream(:error) is :ok(stream) { stream } else { none } }
+}
+
+pub fn Backlog.add(edit self, prefix: Str, lines: [Text]) {
+  if lines.is_empty() { return }
+  @passages.push_back(Passage { prefix, lines: lines.join("\n") + "\n" })
+}
+
+pub fn Backlog.note(edit self, message: Str) { @add("", [message]) }
+
+pub fn Backlog.is_empty(self) -> Bool { @passages.is_empty() and @batch.is_sent() }
+
+// Writes what standard error has room for.
+pub fn Backlog.write_some(edit self) {
+  for _ in 0..batches_per_turn {
+    if @is_empty() { return }
+    if @batch.is_sent() { @batch = @next_batch() }
+    @batch.sent += send(@stream, @batch.bytes[@batch.sent..])
+    if not @batch.is_sent() { return }
+  }
+}
+
+// Waits until there's something to write, and room for it.
+pub fn Backlog.wait(self) {
+  if @is_empty() {
+    _ = tasks.sleep(forever)
+  } else if @stream is some(stream) {
+    _ = Net.wait_for_any([], [stream])
+  }
+}
+
+fn Batch.is_sent(self) -> Bool { @sent == @bytes.size }
+
+fn Backlog.next_batch(edit self) -> Batch {
+  var batch = Batch {}
+  while batch.bytes.size < batch_size and @passages.pop_front() is some(passage) {
+    labeled = passage.prefix + passage.lines.trim_suffix("\n").replace("\n", "\n{passage.prefix}")
+
+    // This escapes whatever a terminal would act on, apart from colors.
+    with Stderr = edit batch { io.print_error(labeled) }
+  }
+
+  batch
+}
+
+// Returns how many of the bytes are done with. Those that can't be written have nowhere else to go.
+fn send(stream: net.ConnId?, bytes: [u8]) -> Size {
+  if stream is some(open) {
+    if Net.write_some(open, bytes) is :sent(count) { return count }
+  } else {
+    _ = Stderr.write(bytes)
+  }
+
+  bytes.size
+}
