@@ -59,6 +59,9 @@
   is its command's, and no timeout or cancel cuts that second short.
 - If standard error is closed, the run goes on. If it's only unread, the report and the exit wait for it, even
   after a signal. A signal in that wait still cancels the run, though every job keeps its outcome.
+- While the log is full, a job whose command has ended or is being stopped may print 4 MB more. Then it's kept
+  waiting too, until its processes are killed.
+- A line is held in memory until it ends, however long it is.
 - All combinations are held in memory, before the exclusions. A million take about 700 MB.
 - Each job that reads an output looks through all the jobs that could have set it. In an `if`, 10,000 jobs
   that read 10,000 take under a second, but 100,000 that read 100,000 take a minute, while signals and

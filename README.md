@@ -64,8 +64,10 @@ Ctrl-C, SIGTERM or SIGHUP cancels the run. Running jobs get SIGTERM, and SIGKILL
 Cleanup jobs still run, once their prerequisites have stopped, however many of those signals come.
 `Ctrl-\` or SIGKILL ends everything at once, with no cleanup.
 
-The run goes on while standard error is unread, as under a pager. Its lines are kept, in order, and the report
-follows the last of them.
+The run goes on while standard error is unread, as under a pager. At least 64 MB of unread lines are kept, in
+order and not counting their labels, without holding up any job. Beyond that, a job that prints may be kept
+waiting, and that time counts toward its timeout. Signals and timeouts are still acted on, and cleanup jobs
+still start. No line is dropped, and the report follows the last of them.
 
 ## What's proved, and what's tested
 

@@ -6,6 +6,10 @@ import net
 import tasks
 import unix
 
+// How many bytes of unread lines are kept before jobs have to wait: 64 MB of theirs, without
+// prefixes, and room for the runner's own.
+const max_unread = 65 << 20
+
 // Lines are labeled in batches of about this size, and a turn at writing ends after so many.
 const batch_size = 64 << 10
 const batches_per_turn = 256
@@ -28,6 +32,8 @@ pub type Backlog {
   // Standard error, unless it couldn't be opened in a way that never blocks.
   stream: net.ConnId?,
   passages: Deque<Passage> = Deque(),
+  // The size of the passages' lines.
+  size: Size = 0,
   batch: Batch = Batch {},
 }
 
@@ -37,12 +43,16 @@ pub fn Backlog.new() -> Backlog {
 
 pub fn Backlog.add(edit self, prefix: Str, lines: [Text]) {
   if lines.is_empty() { return }
-  @passages.push_back(Passage { prefix, lines: lines.join("\n") + "\n" })
+  passage = Passage { prefix, lines: lines.join("\n") + "\n" }
+  @size += passage.lines.size
+  @passages.push_back(passage)
 }
 
 pub fn Backlog.note(edit self, message: Str) { @add("", [message]) }
 
 pub fn Backlog.is_empty(self) -> Bool { @passages.is_empty() and @batch.is_sent() }
+
+pub fn Backlog.is_full(self) -> Bool { @size > max_unread }
 
 // Writes what standard error has room for.
 pub fn Backlog.write_some(edit self) {
@@ -68,6 +78,7 @@ fn Batch.is_sent(self) -> Bool { @sent == @bytes.size }
 fn Backlog.next_batch(edit self) -> Batch {
   var batch = Batch {}
   while batch.bytes.size < batch_size and @passages.pop_front() is some(passage) {
+    @size -= passage.lines.size
     labeled = passage.prefix + passage.lines.trim_suffix("\n").replace("\n", "\n{passage.prefix}")
 
     // This escapes whatever a terminal would act on, apart from colors.

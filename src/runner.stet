@@ -14,6 +14,13 @@ import ./stage { Ending }
 // How long a command has between SIGTERM and SIGKILL.
 const grace = 5s
 
+// What a job that's ending may still print while the log is full. Its processes are about to be
+// killed, so a `tee` that was kept waiting would lose its lines.
+const max_last_bytes = 4 << 20
+
+// How often a full log's jobs are looked at, to find those that have begun to end.
+const look_interval = 100ms
+
 pub type JobCount = Int where it >= 1
 
 // A job that has been started, and whose processes aren't all gone.
@@ -24,6 +31,9 @@ type ActiveJob {
   // Whether its command has been told to stop, or was seen to have ended. Either way its processes
   // only have seconds left, and no later timeout or cancel concerns it.
   is_ending: Bool = false,
+  // How much it has printed since then.
+  last_bytes: Size = 0,
+  is_paused: Bool = false,
 }
 
 type Runner {
@@ -32,6 +42,7 @@ type Runner {
   commands: Children<JobId>,
   lookout: Lookout,
   log: Backlog,
+  next_look: MonotonicTime,
   active: Map<JobId, ActiveJob> = Map(),
   problems: Map<JobId, Text> = Map(),
   signal: SignalKind? = none,
@@ -75,12 +86,14 @@ pub fn run(plan: Plan, max_running: JobCount, signals: SignalQueue) -> Finished 
     commands: Children<JobId>.new(0),
     lookout: Lookout.new(),
     log: Backlog.new(),
+    next_look: Clock.monotonic(),
   }
 
   loop {
     runner.log.write_some()
     runner.start_jobs(signals)
     runner.stop_jobs()
+    runner.pace_jobs()
     if runner.active.is_empty() and runner.log.is_empty() { break }
     wait = runner.time_to_next_deadline()
     (_, received, _) =
@@ -134,11 +147,28 @@ fn Runner.stop_jobs(edit self) {
   }
 }
 
+// Reads no more from the jobs while the log is full, so that those that print have to wait.
+fn Runner.pace_jobs(edit self) {
+  now = Clock.monotonic()
+  should_look = @log.is_full() and now >= @next_look
+  if should_look { @next_look = now + look_interval }
+
+  for id, edit job in @active {
+    if should_look and not job.is_ending { job.is_ending = @lookout.has_ended(@commands, id) }
+    must_wait = @log.is_full() and (not job.is_ending or job.last_bytes > max_last_bytes)
+    if must_wait == job.is_paused { continue }
+    job.is_paused = must_wait
+    for stream in children.Stream.all { @commands.pause(id, stream, must_wait) }
+  }
+}
+
 fn Runner.time_to_next_deadline(self) -> Duration {
   now = Clock.monotonic()
   var time = forever
   for _, job in @active {
-    if not job.is_ending { time = min(time, job.deadline - now) }
+    if job.is_ending { continue }
+    time = min(time, job.deadline - now)
+    if job.is_paused { time = min(time, @next_look - now) }
   }
 
   time
@@ -243,6 +273,7 @@ fn describe(status: exec.ExitStatus) -> Text {
 }
 
 fn ActiveJob.read(edit self, stream: capture.Stream, take bytes: List<u8>, edit log: Backlog) {
+  if @is_ending { @last_bytes += bytes.size }
   lines = @capture.add(stream, bytes)
   show(edit log, @label, lines)
 }

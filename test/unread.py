@@ -1,31 +1,12 @@
 #!/usr/bin/env python3
 """Runs the built program, $PROGRAM, while nobody reads its standard error."""
-import json
 import os
 import pty
 import signal
 import socket
-import subprocess
-import time
 import tty
-from pathlib import Path
 
-MB = 1 << 20
-
-
-def start(templates, stdout=subprocess.PIPE, stderr=subprocess.PIPE):
-    for name in ["printed", "cleaned"]:
-        Path(name).unlink(missing_ok=True)
-    tidy = {"cleanup": True, "needs": list(templates), "run": "echo tidying; touch cleaned"}
-    Path("p.json").write_text(json.dumps({"templates": {**templates, "tidy": tidy}}))
-    return subprocess.Popen([os.environ["PROGRAM"], "--jobs", "4", "p.json"], stdout=stdout, stderr=stderr)
-
-
-def wait_for_file(name):
-    deadline = time.monotonic() + 15
-    while not Path(name).exists():
-        assert time.monotonic() < deadline, f"{name} never appeared"
-        time.sleep(0.02)
+from unread_runs import MB, Unread, lines_of, start, wait_for_file
 
 
 def a_signal_starts_the_cleanup():
@@ -55,38 +36,6 @@ def terminal():
 
 def socket_pair():
     return [end.detach() for end in socket.socketpair()]
-
-
-class Unread:
-    """A run whose log and report share a stream, as under `2>&1 | less`."""
-
-    def __init__(self, templates, open_stream=os.pipe):
-        self.reader, writer = open_stream()
-        self.runner = start(templates, writer, writer)
-        os.close(writer)
-
-    def memory(self):
-        status = Path(f"/proc/{self.runner.pid}/status").read_text()
-        return int(status.split("VmHWM:")[1].split()[0]) * 1024
-
-    def read(self, verdict):
-        """Returns what was printed before the report, which has to come last."""
-        chunks = []
-        try:
-            while chunk := os.read(self.reader, MB):
-                chunks.append(chunk)
-        except OSError:
-            pass  # This is how a terminal ends.
-        os.close(self.reader)
-        self.runner.wait(timeout=30)
-        log, end, report = b"".join(chunks).rpartition(b"[tidy] | tidying\n[tidy] passed\n")
-        assert end and b"[" not in report and report.endswith(f"Verdict: {verdict}\n".encode()), report[-500:]
-        return log.decode()
-
-
-def lines_of(log, label):
-    prefix = f"[{label}] | "
-    return [line[len(prefix):] for line in log.splitlines() if line.startswith(prefix)]
 
 
 def any_stream_may_be_unread(open_stream):
