@@ -36,6 +36,7 @@ pub type Backlog {
   size: Size = 0,
   batch: Batch = Batch {},
 }
+  claim @size == @passages.items().sum(passage => passage.lines.size)
 
 pub fn Backlog.new() -> Backlog {
   Backlog { stream: if Exec.standard_stream(:error) is :ok(stream) { stream } else { none } }
@@ -53,6 +54,9 @@ pub fn Backlog.note(edit self, message: Str) { @add("", [message]) }
 pub fn Backlog.is_empty(self) -> Bool { @passages.is_empty() and @batch.is_sent() }
 
 pub fn Backlog.is_full(self) -> Bool { @size > max_unread }
+
+// A job that ends hands over what's left in its pipes, so many short ones can get this far.
+pub fn Backlog.is_overflowing(self) -> Bool { @size > 2 * max_unread }
 
 // Writes what standard error has room for.
 pub fn Backlog.write_some(edit self) {

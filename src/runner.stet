@@ -106,7 +106,7 @@ pub fn run(plan: Plan, max_running: JobCount, signals: SignalQueue) -> Finished 
 }
 
 fn Runner.start_jobs(edit self, signals: SignalQueue) {
-  claim if @active.is_empty() { @schedule.has_ended() }
+  claim if @active.is_empty() and @log.is_empty() { @schedule.has_ended() }
 
   while @active.size < @max_running {
     invariant all_advance(old @schedule.stages, @schedule.stages)
@@ -177,7 +177,7 @@ fn Runner.time_to_next_deadline(self) -> Duration {
 // Returns false if no job can start now.
 fn Runner.start_next(edit self) -> Bool {
   proved require @active.size < @max_running
-  claim if not result and @active.is_empty() { @schedule.has_ended() }
+  claim if not result and @active.is_empty() and @log.is_empty() { @schedule.has_ended() }
 
   // A command that may have run is always counted as a job that has started, so it can't run again.
   claim @active.size == old @active.size + Int(result)
@@ -194,7 +194,7 @@ fn Runner.start_next(edit self) -> Bool {
   // A timeout given here would also count the time that's taken by what the command leaves behind.
   claim before Children<JobId>.add(_, _, _, timeout, _) { timeout == forever }
 
-  id = @schedule.next_job() else return false
+  id = @schedule.next_job(only_cleanup: @log.is_overflowing()) else return false
   template = @schedule.stages[id.stage].template
   job = template.jobs[id.job]
   started = shell.start(template, job, @schedule.inputs(id))

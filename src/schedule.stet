@@ -86,6 +86,12 @@ spec fn none_is_ready(stages: [Stage]) -> Bool {
   }
 }
 
+spec fn none_is_queued(stages: [Stage], only_cleanup: Bool) -> Bool {
+  every stage in stages {
+    if stage.template.is_cleanup or not only_cleanup { not stage.states.has(:queued) }
+  }
+}
+
 pub spec fn Schedule.follows(self, plan: Plan) -> Bool {
   @stages.size == plan.templates.size
     and every position, stage in @stages { identical(stage.template, plan.templates[position]) }
@@ -100,21 +106,24 @@ pub fn Schedule.new(plan: Plan) -> Schedule {
 }
 
 // Returns the job that should start next. It stays queued until it's passed to `start`.
-pub fn Schedule.next_job(edit self) -> JobId? {
-  claim if result is some(id) { @is_queued(id) }
+pub fn Schedule.next_job(edit self, only_cleanup: Bool = false) -> JobId? {
+  claim if result is some(id) {
+    @is_queued(id) and (@stages[id.stage].template.is_cleanup or not only_cleanup)
+  }
+
   claim every id: JobId { @activity(id) == (old self).activity(id) }
 
   // Nothing that could start is held back.
   claim if result is none {
-    none_is_ready(@stages) and every stage in @stages { not stage.states.has(:queued) }
+    none_is_ready(@stages) and none_is_queued(@stages, only_cleanup)
   }
 
   // A run can't get stuck: with nothing to start and nothing to wait for, every job has settled.
-  claim if result is none and @is_idle() { @has_ended() }
+  claim if result is none and not only_cleanup and @is_idle() { @has_ended() }
   claim terminates
 
   @open_ready_stages()
-  next = @first_queued()
+  next = @first_queued(only_cleanup)
   proof never_stuck(self)
   next
 }
@@ -148,20 +157,25 @@ fn Schedule.open_ready_stages(edit self) {
   }
 }
 
-fn Schedule.first_queued(edit self) -> JobId? {
+fn Schedule.first_queued(edit self, only_cleanup: Bool) -> JobId? {
   claim every id: JobId { @activity(id) == (old self).activity(id) }
   claim every position, stage in @stages { is_unmoved((old @stages)[position], stage) }
   claim if result is some(id) {
-    @is_queued(id)
+    @is_queued(id) and (@stages[id.stage].template.is_cleanup or not only_cleanup)
   } else {
-    every stage in @stages { not stage.states.has(:queued) }
+    none_is_queued(@stages, only_cleanup)
   }
 
   for position in 0..@stages.size {
     invariant @stages.size == old @stages.size
     invariant every each, stage in @stages { is_unmoved((old @stages)[each], stage) }
-    invariant every each in 0..position { not @stages[each].states.has(:queued) }
+    invariant every each in 0..position {
+      if @stages[each].template.is_cleanup or not only_cleanup {
+        not @stages[each].states.has(:queued)
+      }
+    }
 
+    if only_cleanup and not @stages[position].template.is_cleanup { continue }
     spec before = @stages
     queued = @stages[position].first_queued()
     proof decisions_stand(before, @stages, @follows_failure)

@@ -34,6 +34,15 @@ test "a job waits for all of its prerequisites, wherever they are in the file" {
   expect schedule.start_next() == JobId { stage: 0, job: 0 }
 }
 
+test "a cleanup job can go ahead of the ordinary jobs, which keep their places" {
+  tidy = Template { ..template("tidy", [1], :always), is_cleanup: true }
+  var schedule = Schedule.new(Plan.new([template("later", [1]), template("work"), tidy]))
+  expect schedule.next_job(only_cleanup: true) is none
+  schedule.finish(schedule.start_next() else panic("no first job"), :succeeded)
+  expect schedule.next_job(only_cleanup: true) == JobId { stage: 2, job: 0 }
+  expect schedule.next_job() == JobId { stage: 0, job: 0 }
+}
+
 test "a job runs after success, after failure or always" {
   followers = [template("s", [0]), template("f", [0], :failure), template("a", [0], :always)]
   expect outcomes([template("good")] + followers) == "passed passed skipped passed: passed"

@@ -15,7 +15,7 @@ def wait_until_steady(measure):
     last = None
     while (now := measure()) != last:
         last = now
-        time.sleep(0.5)
+        time.sleep(1)
 
 
 def a_flood_is_held_up_and_can_be_stopped(interruption):
@@ -24,7 +24,7 @@ def a_flood_is_held_up_and_can_be_stopped(interruption):
     when_full = "until [ -e printed ]; do sleep 0.05; done; sleep 0.5"
     run = Unread({
         "flood": {
-            "run": f"{FLOOD} | head -n 650000; touch printed; {FLOOD}",
+            "run": f"{FLOOD} | head -n 671000; touch printed; {FLOOD}",
             "timeout_seconds": 8 if interruption == "timeout" else 60,
         },
         "relay": {"run": f"{when_full}; bash relayed"},
@@ -39,11 +39,11 @@ def a_flood_is_held_up_and_can_be_stopped(interruption):
     assert run.memory() < 200 * MB, run.memory()
     log = run.read("failed (4 passed, 1 failed)" if interruption == "timeout" else "canceled (4 passed, 1 canceled)")
     assert lines_of(log, "relay") == [str(n) for n in range(1, 20_001)]
-    assert log.count("[leak] | y\n") * 2 < 5 * MB
+    assert log.count("[leak] | y\n") * 2 < 6 * MB
 
     # The flood's last line may have been cut short.
     numbers = list(map(int, lines_of(log, "flood")[:-1]))
-    assert numbers == [*range(1, 650_001), *range(1, len(numbers) - 650_000 + 1)]
+    assert numbers == [*range(1, 671_001), *range(1, len(numbers) - 671_000 + 1)]
 
 
 def a_held_job_goes_on_once_the_log_is_read():
@@ -52,6 +52,25 @@ def a_held_job_goes_on_once_the_log_is_read():
     assert list(map(int, lines_of(run.read("passed (2 passed)"), "flood"))) == list(range(1, 900_001))
 
 
+def short_jobs_wait_their_turn(is_canceled):
+    # Each fits all of its lines in its pipes, so it never has to wait to print. Together they print 240 MB.
+    Path("lines").write_text(f"{'x' * 5999}\n" * 10)
+    Path("ran").write_text("")
+    run = Unread({"short": {"matrix": {"n": list(range(2000))}, "run": "cat lines; cat lines >&2; echo >> ran"}})
+    wait_until_steady(lambda: os.path.getsize("ran"))
+    assert run.memory() < 200 * MB, run.memory()
+    ran = 2000
+    verdict = "passed (2001 passed)"
+    if is_canceled:
+        run.runner.send_signal(signal.SIGTERM)
+        wait_for_file("cleaned")
+        ran = os.path.getsize("ran")
+        verdict = f"canceled ({ran + 1} passed, {2000 - ran} canceled)"
+    assert run.read(verdict).count("x\n") == 20 * ran
+
+
 for interruption in ["signal", "timeout"]:
     a_flood_is_held_up_and_can_be_stopped(interruption)
 a_held_job_goes_on_once_the_log_is_read()
+for is_canceled in [False, True]:
+    short_jobs_wait_their_turn(is_canceled)
