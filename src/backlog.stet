@@ -58,12 +58,17 @@ pub fn Backlog.is_full(self) -> Bool { @size > max_unread }
 // A job that ends hands over what's left in its pipes, so many short ones can get this far.
 pub fn Backlog.is_overflowing(self) -> Bool { @size > 2 * max_unread }
 
-// Writes what standard error has room for.
+// Writes what standard error has room for. If it's closed, the lines have nowhere to go.
 pub fn Backlog.write_some(edit self) {
   for _ in 0..batches_per_turn {
     if @is_empty() { return }
     if @batch.is_sent() { @batch = @next_batch() }
-    @batch.sent += send(@stream, @batch.bytes[@batch.sent..])
+    count = send(@stream, @batch.bytes[@batch.sent..]) else {
+      self = Backlog { stream: @stream }
+      return
+    }
+
+    @batch.sent += count
     if not @batch.is_sent() { return }
   }
 }
@@ -92,13 +97,11 @@ fn Backlog.next_batch(edit self) -> Batch {
   batch
 }
 
-// Returns how many of the bytes are done with. Those that can't be written have nowhere else to go.
-fn send(stream: net.ConnId?, bytes: [u8]) -> Size {
+// Returns how many of the bytes were taken, or none if no more can be.
+fn send(stream: net.ConnId?, bytes: [u8]) -> Size? {
   if stream is some(open) {
-    if Net.write_some(open, bytes) is :sent(count) { return count }
+    if Net.write_some(open, bytes) is :sent(count) { count } else { none }
   } else {
-    _ = Stderr.write(bytes)
+    if Stderr.write(bytes) is :done { bytes.size } else { none }
   }
-
-  bytes.size
 }

@@ -101,6 +101,13 @@ test "a job's blank lines and colors are shown, but it can't take over the termi
   })
 }
 
+test "the log is still written if standard error can't be opened again" {
+  with_pipeline(`"a": {"run": "pass"}`, () => {
+    Exec.standard_stream.answer_next(:failed(:denied))
+    expect run_command("p.json").stderr == "[a] started\n[a] passed\n"
+  })
+}
+
 test "a job fails if it takes too long, or can't be started" {
   with_pipeline(`"a": {"run": "slow", "timeout_seconds": 5}, "b": {"run": "broken"}`, () => {
     script("broken", Script { runnable: false })

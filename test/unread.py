@@ -56,8 +56,17 @@ def no_job_is_held_up_by_64_mb():
     assert all(log.count(f"[four (n={n})] | 1234567\n") == 2 * MB for n in [1, 2, 3, 4])
 
 
+def the_run_ends_soon_after_its_reader_has_gone():
+    # With their labels, these lines would take most of a minute just to put together.
+    runner = start({"blank": {"matrix": {"n": ["x" * 500]}, "run": f"yes '' | head -c {16 * MB}"}})
+    wait_for_file("cleaned")
+    runner.stderr.close()
+    assert runner.wait(timeout=10) == 0
+
+
 a_signal_starts_the_cleanup()
 timeouts_are_kept()
 for open_stream in [os.pipe, socket_pair, terminal]:
     any_stream_may_be_unread(open_stream)
 no_job_is_held_up_by_64_mb()
+the_run_ends_soon_after_its_reader_has_gone()
