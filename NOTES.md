@@ -1,32 +1,24 @@
 # Notes
 
 ## Open questions about the spec
-- **Does an inclusion bring back a combination that an exclusion matches?** Here it doesn't. The spec
-  speaks of what "survives the exclusions", so they are applied last. (GitHub Actions does the opposite.)
-- **What are a job's siblings?** Here they are the other combinations of the same template. A failure
-  cancels those, and leaves unrelated templates alone.
-- **Does a job wait for a whole template, or only for the combinations that match its own?** Here it waits
-  for the whole template.
-- **Can anything stop a cleanup job?** Here only its own timeout can, or killing the runner outright. A
-  second Ctrl-C doesn't.
-- **Should a cleanup job run if its input is too long?** Here any job fails unrun if an input is over the
-  system's limit for a variable (128 KB on Linux), which 2,000 jobs reach with 70 bytes each. Such an input
-  could be passed in a file.
+None.
 
 ## Rules that must always hold
 1. Each combination that survives the exclusions becomes exactly one job, and nothing else becomes one.
-2. No job is started twice, or before its prerequisites have settled.
-3. A tolerated failure never cancels its siblings or fails the run.
+   Exclusions beat inclusions.
+2. No job is started twice, or before the whole of each prerequisite has settled.
+3. A tolerated failure never cancels its siblings or fails the run. Siblings are one template's jobs.
 4. A condition is evaluated only after every job that it mentions has settled.
-5. Canceling a run starts no more ordinary jobs, and never stops or drops a cleanup job.
+5. Canceling a run starts no more ordinary jobs, and never stops or drops a cleanup job. Nor does a second Ctrl-C.
 6. The run passes only if it wasn't canceled, and every job passed, was skipped or was tolerated.
 7. A job is only skipped if its `when` or its `if` rules it out, and then it never runs.
-8. A failure under `fail_fast` that isn't tolerated cancels the siblings that haven't ended.
-9. If its commands end, so does a run, and then every job has settled.
+8. A failure under `fail_fast` that isn't tolerated cancels the siblings whose commands haven't ended.
+9. If its commands end and its log is read, a run ends, and then every job has settled.
 10. Nothing that a tolerated failure set reaches an ordinary job whose `when` is `success`.
 11. A job whose command ended by itself, before its timeout and before it was canceled, is never reported as
     timed out or canceled.
 12. Whether or not anyone is reading the log, a signal stops the ordinary jobs, and the cleanup jobs then start.
+13. An input over the system's limit fails its job unrun, even a cleanup job.
 
 ## Other rules that a user would notice
 - A value that's listed twice, or included again, still gives one job. Values are text, so `1` and `"1"` are
@@ -59,6 +51,7 @@
   is its command's, and no timeout or cancel cuts that second short.
 - If standard error is closed, the run goes on. If it's only unread, the report and the exit wait for it, even
   after a signal. A signal in that wait still cancels the run, though every job keeps its outcome.
+- If the system won't let standard error be opened a second time, the run waits whenever it's unread.
 - While the log is full, a job whose command has ended or is being stopped may print 4 MB more. Then it's kept
   waiting too, until its processes are killed.
 - A line is held in memory until it ends, however long it is.

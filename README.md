@@ -57,6 +57,9 @@ A job sets an output by printing the line `::output NAME=VALUE`. Inputs and cond
 | `build.outputs.file` | An output, or empty text if it was never set. If `build` has a matrix, it comes from the jobs that agree with this one on the settings that both have, with one line for each different value. What a tolerated failure set counts as never set, except for cleanup jobs and jobs whose `when` is `failure` or `always`. |
 | `build.result` | `failed` if any of its jobs did, or else `canceled` if any was, `skipped` if all were, and otherwise `passed`. A tolerated failure counts as passed. In `if`, it needs `when` to be `failure` or `always`. |
 
+An input that's over the system's limit for a variable fails its job unrun, even a cleanup job. On Linux that's
+usually 128 KB, counting the name, which 2,000 jobs reach with 70 bytes each.
+
 A condition compares them as text with `==` and `!=`, and has `not`, `and`, `or` and parentheses, as in
 `matrix.os != 'mac' and version.outputs.channel == 'stable'`.
 
@@ -85,7 +88,7 @@ These are proved for any pipeline and any order of events.
 **Which of them run** (src/schedule.stet, src/rules.stet, src/guarantees.stet)
 
 - No job is started twice, or before all of its prerequisites have settled. When the schedule offers no
-  job, none is ready.
+  job, none is ready, unless it was asked only for a cleanup job, and then none of those is.
 - A job that finds too many files open only fails for that if no other job is running.
 - A job is *due* if its `when` and its `if` hold, as the tables above define them. One that's due is never
   skipped, and one that isn't never runs. A failure counts however far back it was.
@@ -123,8 +126,9 @@ These are checked as each pipeline is read: the prerequisites exist and include 
 mentioned, no two settings have the same name, and each job has a value for each setting.
 
 The rest is only tested: reading the file, starting the real commands with their variables, timeouts, the
-grid, the exit codes, and that nothing panics. src/model.tests writes generated pipelines with settings,
-conditions, inputs and outputs as files, and compares each step of the schedule with a separate model. Other
-tests send a signal at each half second of a run, simulate children that crash or hang, and run the built
-program under a stream of Ctrl-Cs, short of open files, with jobs that print through `tee`, on 2,000 real
-jobs and on 100,000 combinations.
+log and its limits, the grid, the exit codes, and that nothing panics. src/model.tests writes generated
+pipelines with settings, conditions, inputs and outputs as files, and compares each step of the schedule
+with a separate model. Other tests send a signal at each half second of a run, simulate children that crash
+or hang, and run the built program under a stream of Ctrl-Cs, short of open files, with jobs that print
+through `tee` or leave a helper running, with its log unread and overflowing, on 2,000 real jobs and on
+100,000 combinations.
