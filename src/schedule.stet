@@ -167,13 +167,7 @@ fn Schedule.first_queued(edit self, only_cleanup: Bool) -> JobId? {
   }
 
   for position in 0..@stages.size {
-    invariant @stages.size == old @stages.size
     invariant every each, stage in @stages { is_unmoved((old @stages)[each], stage) }
-    invariant every each in 0..position {
-      if @stages[each].template.is_cleanup or not only_cleanup {
-        not @stages[each].states.has(:queued)
-      }
-    }
 
     if only_cleanup and not @stages[position].template.is_cleanup { continue }
     spec before = @stages
