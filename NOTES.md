@@ -6,21 +6,32 @@ None.
 ## Rules that must always hold
 1. Each combination that survives the exclusions becomes exactly one job, and nothing else becomes one.
    Exclusions beat inclusions.
-2. No job is started twice, or before the whole of each prerequisite has settled.
+2. No job is started twice. None starts, or has its condition asked, until every job that it waits for,
+   directly or through others, has settled. It waits for its matches in each template of its `needs_matching`,
+   and for the whole of each other prerequisite.
 3. A tolerated failure never cancels its siblings or fails the run. Siblings are one template's jobs.
-4. A condition is evaluated only after every job that it mentions has settled.
+4. A condition is evaluated only after every job that it mentions has settled. In a template of its
+   `needs_matching`, it mentions only the job's matches.
 5. Canceling a run starts no more ordinary jobs, and never stops or drops a cleanup job. Nor does a second Ctrl-C.
 6. The run passes only if it wasn't canceled, and every job passed, was skipped or was tolerated.
 7. A job is only skipped if its `when` or its `if` rules it out, and then it never runs.
-8. A failure under `fail_fast` that isn't tolerated cancels the siblings whose commands haven't ended.
+8. A failure under `fail_fast` that isn't tolerated cancels the siblings whose commands haven't ended. One
+   that's still waiting never starts. Once what it waits for has settled, it's skipped if its `when` or its `if`
+   rules it out, and otherwise canceled.
 9. If its commands end and its log is read, a run ends, and then every job has settled.
 10. Nothing that a tolerated failure set reaches an ordinary job whose `when` is `success`.
 11. A job whose command ended by itself, before its timeout and before it was canceled, is never reported as
     timed out or canceled.
 12. Whether or not anyone is reading the log, a signal stops the ordinary jobs, and the cleanup jobs then start.
 13. An input over the system's limit fails its job unrun, even a cleanup job.
+14. Unless the run is canceled, whether a job is skipped, and what it reads, depend on no job but those that it
+    waits for, directly or through others.
+15. A pipeline without `needs_matching` is untouched by the rules for matches.
 
 ## Other rules that a user would notice
+- A template with jobs can't list one with none in `needs_matching`, since its jobs would have no match.
+- If several jobs have no match, the message names the first that `--list` would print, whichever listed template
+  it lacks one in. A cycle is reported before a missing match or a missing shared setting.
 - A value that's listed twice, or included again, still gives one job. Values are text, so `1` and `"1"` are
   the same, and `3.10` stays `3.10`.
 - A template with no combinations left counts as skipped, so what needs its success is skipped too.
