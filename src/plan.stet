@@ -4,9 +4,14 @@ import ./condition { Condition }
 import ./matrix { Axis, Choice, Combination, Matrix, Pattern, is_match, survives }
 import ./operand { Operand }
 
-pub type Plan { pub readonly templates: List<Template>, pub readonly ranks: ProofOnly<List<Int>> }
+pub type Plan {
+  pub readonly templates: List<Template>,
+  // The positions of the templates, from the lowest rank to the highest.
+  pub readonly order: List<Size>,
+  pub readonly ranks: ProofOnly<List<Int>>,
+}
   // Each template ranks above its prerequisites, so none waits for itself.
-  claim @ranks.size == @templates.size
+  claim @ranks.size == @templates.size and is_by_rank(@order, @ranks)
   claim every position, template in @templates {
     ranks_above(@ranks, position, template.prerequisites)
   }
@@ -15,6 +20,12 @@ pub spec fn ranks_above(ranks: [Int], position: Int, others: [Size]) -> Bool {
   0 <= position < ranks.size
     and ranks[position] >= 0
     and every other in others { other < ranks.size and ranks[other] < ranks[position] }
+}
+
+pub spec fn is_by_rank(order: [Size], ranks: [Int]) -> Bool {
+  order.size == ranks.size
+    and every rank, position in order { position < ranks.size and ranks[position] == rank }
+    and every position, rank in ranks { 0 <= rank < order.size and order[rank] == position }
 }
 
 pub fn Plan.new(take templates: List<Template>) -> Plan fails graph.Cycle {
@@ -37,7 +48,7 @@ pub fn Plan.new(take templates: List<Template>) -> Plan fails graph.Cycle {
   }
 
   prove every edge in edges { rank_in(order, edge.1) < rank_in(order, edge.0) }
-  Plan { templates, ranks: proof_only(ranks) }
+  Plan { templates, order: order.map(position => Size(position)), ranks: proof_only(ranks) }
 }
 
 spec fn rank_in(order: [u32], position: Int) -> Int {

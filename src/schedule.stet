@@ -3,7 +3,7 @@ part guarantees, proofs/schedule
 
 import ./condition { Condition }
 import ./operand { Operand }
-import ./plan { Job, Plan, Template, When, ranks_above }
+import ./plan { Job, Plan, Template, When, is_by_rank, ranks_above }
 import ./rules { answers, is_due, meets_when, operand_value }
 import ./stage {
   Activity, Ending, Stage, State, is_unmoved, only_advances, output_lines, siblings_follow,
@@ -19,10 +19,12 @@ pub type Schedule {
   pub readonly is_canceled: Bool = false,
   // For each open stage, whether a job that it depends on failed, however far back.
   follows_failure: List<Bool>,
+  // The positions of the stages, each after its prerequisites.
+  order: List<Size>,
   // The plan's ranks, which show that there's no cycle.
   ranks: ProofOnly<List<Int>>,
 }
-  claim @ranks.size == @stages.size
+  claim @ranks.size == @stages.size and is_by_rank(@order, @ranks)
   claim every position, stage in @stages {
     ranks_above(@ranks, position, stage.template.prerequisites)
   }
@@ -102,7 +104,12 @@ pub fn Schedule.new(plan: Plan) -> Schedule {
   claim every id: JobId { result.activity(id) is :idle }
 
   stages = plan.templates.map(template => Stage.new(template))
-  Schedule { follows_failure: List.filled(stages.size, false), stages, ranks: plan.ranks }
+  Schedule {
+    follows_failure: List.filled(stages.size, false),
+    stages,
+    order: plan.order,
+    ranks: plan.ranks,
+  }
 }
 
 // Returns the job that should start next. It stays queued until it's passed to `start`.
@@ -147,13 +154,13 @@ fn Schedule.open_ready_stages(edit self) {
   claim none_is_ready(@stages)
   claim every id: JobId { @activity(id) == (old self).activity(id) }
 
-  // A stage that skips all of its jobs settles at once, which can make others ready.
-  while @stages.find_where(stage => @is_ready(stage)) is some(ready) {
+  // A stage that skips all of its jobs settles at once, which can only make later ones ready.
+  for rank in 0..@order.size {
     invariant all_advance(old @stages, @stages)
     invariant every id: JobId { @activity(id) == (old self).activity(id) }
-    decreases @stages.count(stage => not stage.is_open)
 
-    @open(ready)
+    position = @order[rank]
+    if @is_ready(@stages[position]) { @open(position) }
   }
 }
 
@@ -297,7 +304,7 @@ fn Schedule.open(edit self, position: Size) {
   }
 
   claim every id: JobId { @activity(id) == (old self).activity(id) }
-  claim @stages.count(stage => not stage.is_open) < (old @stages).count(stage => not stage.is_open)
+  claim @stages[position].is_open
 
   template = @stages[position].template
   follows_failure =
