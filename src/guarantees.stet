@@ -14,7 +14,7 @@ pub proof fn no_cleanup_is_dropped(schedule: Schedule, position: Size) {
 
   claim every job, state in stage.states {
     (state is :passed | :failed | :tolerated)
-      == is_due(stage.template, job, schedule.stages, schedule.follows_failure[position])
+      == is_due(stage.template, job, schedule.stages, stage.follows_failure[job])
   }
 
   claim if stage.template.when is :always and has_no_condition(stage.template) {

@@ -4,6 +4,17 @@ import ./operand { Operand }
 import ./plan { Template }
 import ./stage { Stage, output_lines, result_of }
 
+pub spec fn has_settled(stages: [Stage], position: Int) -> Bool {
+  0 <= position < stages.size
+    and stages[position].is_open
+    and every state in stages[position].states { state.is_settled }
+}
+
+// Whether a job of this stage failed, or one that the stage waited for did.
+pub spec fn holds_failure(stage: Stage) -> Bool {
+  stage.states.has(:failed) or stage.history.has_failure or stage.follows_failure.has(true)
+}
+
 // Whether the job at this position in the template should run, once its prerequisites have settled.
 // `follows_failure` says whether a job that it depends on failed, however far back.
 pub spec fn is_due(

@@ -4,9 +4,10 @@ part guarantees, proofs/schedule
 import ./condition { Condition }
 import ./operand { Operand }
 import ./plan { Job, Plan, Template, When, is_by_rank, ranks_above }
-import ./rules { answers, is_due, meets_when, operand_value }
+import ./rules { answers, has_settled, holds_failure, is_due, meets_when, operand_value }
 import ./stage {
-  Activity, Ending, Stage, State, is_unmoved, only_advances, output_lines, siblings_follow,
+  Activity, Ending, History, Stage, State, is_unmoved, only_advances, output_lines, result_of,
+  siblings_follow,
 }
 
 // A job, by the positions of its template in the plan and of its combination in the template.
@@ -17,8 +18,6 @@ pub type Verdict = passed | failed | canceled
 pub type Schedule {
   pub readonly stages: List<Stage>,
   pub readonly is_canceled: Bool = false,
-  // For each open stage, whether a job that it depends on failed, however far back.
-  follows_failure: List<Bool>,
   // The positions of the stages, each after its prerequisites.
   order: List<Size>,
   // The plan's ranks, which show that there's no cycle.
@@ -29,15 +28,8 @@ pub type Schedule {
     ranks_above(@ranks, position, stage.template.prerequisites)
   }
 
-  // No job is queued or skipped, let alone started, until all of its prerequisites have settled.
-  claim every stage in @stages {
-    if stage.is_open {
-      every needed in stage.template.prerequisites { has_settled(@stages, needed) }
-    }
-  }
-
-  claim tracks_failures(@stages, @follows_failure)
-  claim skips_by_the_rules(@stages, @follows_failure)
+  claim are_opened_by_the_rules(@stages)
+  claim are_decided_by_the_rules(@stages)
   claim every stage in @stages {
     stage.is_canceled == (@is_canceled and not stage.template.is_cleanup)
   }
@@ -46,34 +38,35 @@ pub type Schedule {
   }
   claim every method except [cancel] { @is_canceled == old @is_canceled }
 
-spec fn has_settled(stages: [Stage], position: Int) -> Bool {
-  0 <= position < stages.size
-    and stages[position].is_open
-    and every state in stages[position].states { state.is_settled }
+spec fn are_opened_by_the_rules(stages: [Stage]) -> Bool {
+  every stage in stages {
+    if stage.is_open { has_history(stage.template, stage.history, stages) }
+  }
 }
 
-// An open stage follows a failure exactly when one of its prerequisites failed, or follows one.
-spec fn tracks_failures(stages: [Stage], follows_failure: [Bool]) -> Bool {
-  follows_failure.size == stages.size and every position, stage in stages {
-    if stage.is_open {
-      follows_failure[position] == any needed in stage.template.prerequisites {
-        needed < stages.size and (stages[needed].states.has(:failed) or follows_failure[needed])
-      }
-    }
+// The prerequisites have settled, and this is what became of them.
+spec fn has_history(template: Template, history: History, stages: [Stage]) -> Bool {
+  template.prerequisites.all(needed => has_settled(stages, needed))
+    and history.all_passed
+      == template.prerequisites.all(needed => result_of(stages[needed].states) is :passed)
+    and history.has_failure == template.prerequisites.any(needed => holds_failure(stages[needed]))
+}
+
+spec fn are_decided_by_the_rules(stages: [Stage]) -> Bool {
+  every stage in stages {
+    every job, state in stage.states { state is :waiting or follows_the_rules(stage, job, stages) }
   }
 }
 
 // A job that's due is never skipped, and one that isn't is never queued.
-spec fn skips_by_the_rules(stages: [Stage], follows_failure: [Bool]) -> Bool {
-  follows_failure.size == stages.size and every position, stage in stages {
-    every job, state in stage.states {
-      if is_due(stage.template, job, stages, follows_failure[position]) {
-        state is not :skipped
-      } else {
-        state is :waiting | :skipped or (state is :canceled and stage.is_canceled)
-      }
+spec fn follows_the_rules(stage: Stage, job: Int, stages: [Stage]) -> Bool {
+  state = stage.states.get(job) else return false
+  stage.follows_failure[job] == stage.history.has_failure
+    and if is_due(stage.template, job, stages, stage.follows_failure[job]) {
+      state is not :skipped
+    } else {
+      state is :skipped or (state is :canceled and stage.is_canceled)
     }
-  }
 }
 
 pub spec fn all_advance(before: [Stage], after: [Stage]) -> Bool {
@@ -81,10 +74,14 @@ pub spec fn all_advance(before: [Stage], after: [Stage]) -> Bool {
     and every position, stage in before { only_advances(stage, after[position]) }
 }
 
-// Each stage that isn't open has a prerequisite to wait for.
+// Each stage that isn't open has a prerequisite to wait for, and no other has a job that's waiting.
 spec fn none_is_ready(stages: [Stage]) -> Bool {
   every stage in stages {
-    stage.is_open or any needed in stage.template.prerequisites { not has_settled(stages, needed) }
+    if stage.is_open {
+      not stage.states.has(:waiting)
+    } else {
+      any needed in stage.template.prerequisites { not has_settled(stages, needed) }
+    }
   }
 }
 
@@ -104,12 +101,7 @@ pub fn Schedule.new(plan: Plan) -> Schedule {
   claim every id: JobId { result.activity(id) is :idle }
 
   stages = plan.templates.map(template => Stage.new(template))
-  Schedule {
-    follows_failure: List.filled(stages.size, false),
-    stages,
-    order: plan.order,
-    ranks: plan.ranks,
-  }
+  Schedule { stages, order: plan.order, ranks: plan.ranks }
 }
 
 // Returns the job that should start next. It stays queued until it's passed to `start`.
@@ -129,7 +121,7 @@ pub fn Schedule.next_job(edit self, only_cleanup: Bool = false) -> JobId? {
   claim if result is none and not only_cleanup and @is_idle() { @has_ended() }
   claim terminates
 
-  @open_ready_stages()
+  @decide_ready_jobs()
   next = @first_queued(only_cleanup)
   proof never_stuck(self)
   next
@@ -147,10 +139,10 @@ pub fn Schedule.start(edit self, id: JobId) {
   }
 
   @stages[id.stage].start(id.job)
-  proof decisions_stand(old @stages, @stages, @follows_failure)
+  proof decisions_stand(old @stages, @stages)
 }
 
-fn Schedule.open_ready_stages(edit self) {
+fn Schedule.decide_ready_jobs(edit self) {
   claim none_is_ready(@stages)
   claim every id: JobId { @activity(id) == (old self).activity(id) }
 
@@ -160,7 +152,9 @@ fn Schedule.open_ready_stages(edit self) {
     invariant every id: JobId { @activity(id) == (old self).activity(id) }
 
     position = @order[rank]
-    if @is_ready(@stages[position]) { @open(position) }
+    if not @is_ready(@stages[position]) { continue }
+    @open(position)
+    for job in 0..@stages[position].states.size { @decide(JobId { stage: position, job }) }
   }
 }
 
@@ -179,7 +173,7 @@ fn Schedule.first_queued(edit self, only_cleanup: Bool) -> JobId? {
     if only_cleanup and not @stages[position].template.is_cleanup { continue }
     spec before = @stages
     queued = @stages[position].first_queued()
-    proof decisions_stand(before, @stages, @follows_failure)
+    proof decisions_stand(before, @stages)
     if queued is some(job) { return JobId { stage: position, job } }
   }
 
@@ -206,7 +200,7 @@ pub fn Schedule.finish(
   }
 
   @stages[id.stage].finish(id.job, ending, outputs)
-  proof decisions_stand(old @stages, @stages, @follows_failure)
+  proof decisions_stand(old @stages, @stages)
 }
 
 pub fn Schedule.cancel(edit self) {
@@ -215,7 +209,7 @@ pub fn Schedule.cancel(edit self) {
 
   @is_canceled = true
   for edit stage in @stages { stage.cancel() }
-  proof decisions_stand(old @stages, @stages, @follows_failure)
+  proof decisions_stand(old @stages, @stages)
 }
 
 pub fn Schedule.state(self, id: JobId) -> State { @stages[id.stage].states[id.job] }
@@ -306,29 +300,26 @@ fn Schedule.open(edit self, position: Size) {
   claim every id: JobId { @activity(id) == (old self).activity(id) }
   claim @stages[position].is_open
 
-  template = @stages[position].template
-  follows_failure =
-    template.prerequisites.any(needed => @follows_failure[needed] or @stages[needed].has_failure())
-  all_passed = template.prerequisites.all(needed => @stages[needed].result() is :passed)
-  is_wanted = is_when_met(template.when, all_passed, follows_failure)
-  should_run = List.filled_by(
-    template.jobs.size,
-    job => is_wanted and @meets_condition(JobId { stage: position, job }),
-  )
-  prove is_wanted == meets_when(template, @stages, follows_failure)
-  prove every job, runs in should_run { runs == is_due(template, job, @stages, follows_failure) }
-  @follows_failure[position] = follows_failure
-  @stages[position].open(should_run)
-  prove all_advance(old @stages, @stages)
-  prove every each, stage in @stages {
-    if stage.is_open {
-      is_equally_due(stage.template, old @stages, @stages, @follows_failure[each])
-    }
-  } by {
-    stays_due(stage.template, old @stages, @stages, @follows_failure[each])
+  needs = @stages[position].template.prerequisites
+  history = History {
+    all_passed: needs.all(needed => @stages[needed].result() is :passed),
+    has_failure: needs.any(needed => @stages[needed].passes_on_failure()),
   }
 
-  proof settled_stages_stay(old @stages, @stages)
+  @stages[position].open(history)
+  proof decisions_stand(old @stages, @stages)
+}
+
+fn Schedule.decide(edit self, id: JobId) {
+  proved require id.stage < @stages.size and @stages[id.stage].is_open
+  claim every each: JobId { @activity(each) == (old self).activity(each) }
+
+  stage = @stages[id.stage]
+  history = stage.history
+  should_run = is_when_met(stage.template.when, history.all_passed, history.has_failure)
+    and @meets_condition(id)
+  @stages[id.stage].decide(id.job, should_run, history.has_failure)
+  proof decisions_stand(old @stages, @stages)
 }
 
 fn Schedule.meets_condition(self, id: JobId) -> Bool {

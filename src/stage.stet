@@ -22,25 +22,40 @@ pub type Ending = succeeded | failed | stopped
 // How a whole template went, as the templates that need it see it.
 pub type Result = passed | failed | skipped | canceled
 
+// What became of some of a job's prerequisites.
+pub data History {
+  all_passed: Bool = true,
+  // Whether one of them failed, or a job that they waited for did, however far back.
+  has_failure: Bool = false,
+}
+
 pub type Stage {
   pub readonly template: Template,
   // One for each of the template's jobs.
   pub readonly states: List<State>,
   // What each job produced. A job that failed keeps its outputs, since a cleanup may need them.
   pub readonly outputs: List<Map<Text, Text>>,
-  // Whether it has been decided which of the jobs are to run.
+  // For each job that has been decided, whether one that it waited for failed, however far back.
+  pub readonly follows_failure: List<Bool>,
+  // Whether the prerequisites have settled, so that the jobs can be decided.
   pub readonly is_open: Bool = false,
+  // What became of those prerequisites.
+  pub readonly history: History = History {},
   // Whether the run was canceled. It stays false for cleanup jobs.
   pub readonly is_canceled: Bool = false,
+  // Whether a job has failed under `fail_fast`.
+  is_halted: Bool = false,
   unsettled: Size,
   // No job before this position is queued.
   next: Size = 0,
 }
   claim @states.size == @template.jobs.size and @outputs.size == @states.size
+  claim @follows_failure.size == @states.size
   claim @unsettled == @states.count(state => not state.is_settled)
-  claim every state in @states { (state is :waiting) == (not @is_open) }
+  claim every state in @states { @is_open or state is :waiting }
   claim not (@is_canceled and @template.is_cleanup)
-  claim @next <= @states.size and (@is_open or @next == 0)
+  claim @is_halted == (@template.fail_fast and not @template.is_cleanup and @states.has(:failed))
+  claim @next <= @states.size
   claim every job in 0..@next { @states[job] is not :queued }
 
   // A tolerated job never counts as failed, and no other job is excused.
@@ -67,15 +82,16 @@ pub type Stage {
   claim every method { only_advances(old self, self) }
 
 // No job goes back to an earlier state, and one that has settled keeps its outcome and its outputs.
-// Once a job is queued, it can't be skipped.
+// Once a job is queued, it can't be skipped, and what was decided from never changes.
 pub spec fn only_advances(before: Stage, after: Stage) -> Bool {
   identical(after.template, before.template)
-    and (after.is_open or not before.is_open)
+    and (not before.is_open or (after.is_open and after.history == before.history))
     and (after.is_canceled or not before.is_canceled)
     and every job, state in before.states {
       (after.states[job] == state or progress(after.states[job]) > progress(state))
         and (not state.is_settled or identical(after.outputs[job], before.outputs[job]))
         and (after.states[job] is not :skipped or state is :waiting | :skipped)
+        and (state is :waiting or after.follows_failure[job] == before.follows_failure[job])
     }
 }
 
@@ -83,6 +99,8 @@ pub spec fn is_unmoved(before: Stage, after: Stage) -> Bool {
   identical(after.template, before.template)
     and after.is_open == before.is_open
     and after.states == before.states
+    and after.history == before.history
+    and after.follows_failure == before.follows_failure
     and identical(after.outputs, before.outputs)
 }
 
@@ -104,6 +122,7 @@ pub fn Stage.new(take template: Template) -> Stage {
     template,
     states: List.filled(count, State.waiting),
     outputs: List.filled(count, Map<Text, Text>()),
+    follows_failure: List.filled(count, false),
     unsettled: count,
   }
 }
@@ -116,6 +135,11 @@ pub fn Stage.is_settled(self) -> Bool {
 }
 
 pub fn Stage.has_failure(self) -> Bool { @states.has(:failed) }
+
+// Whether a template that needs the whole of this one follows a failure.
+pub fn Stage.passes_on_failure(self) -> Bool {
+  @has_failure() or @history.has_failure or @follows_failure.has(true)
+}
 
 pub fn Stage.result(self) -> Result {
   claim if @is_settled() { result == result_of(@states) }
@@ -190,24 +214,35 @@ pub spec fn may_read(reader: Template, state: State?) -> Bool {
   state != State.tolerated or reader.is_cleanup or reader.when is :failure | :always
 }
 
-// Queues the jobs that should run, and skips the others.
-pub fn Stage.open(edit self, should_run: [Bool]) {
-  require not @is_open and should_run.size == @states.size
-  claim @is_open and @is_canceled == old @is_canceled
-  claim every job, runs in should_run {
-    @states[job]
-      == if @is_canceled { State.canceled } else if runs { State.queued } else { State.skipped }
-  }
+pub fn Stage.open(edit self, history: History) {
+  require not @is_open
+  claim @is_open and @history == history and @is_canceled == old @is_canceled
+  claim @states == old @states
 
-  @states = should_run.map(runs => opening_state(@is_canceled, runs))
   @is_open = true
-  @unsettled = @states.count(state => not state.is_settled)
+  @history = history
 }
 
-table opening_state(is_canceled: Bool, should_run: Bool) -> State {
-  true  | _     => :canceled
-  false | true  => :queued
-  false | false => :skipped
+// Queues a job that should run, and skips one that shouldn't, unless it's canceled.
+pub fn Stage.decide(edit self, job: Size, should_run: Bool, follows_failure: Bool) {
+  require @is_open and job < @states.size and @states[job] is :waiting
+  claim @states == (old @states).with_item_at(job, @states[job])
+  claim @states[job] is :queued | :skipped | :canceled
+  claim (@states[job] is :skipped) == (not should_run and not @is_canceled)
+  claim @follows_failure[job] == follows_failure and @is_canceled == old @is_canceled
+
+  state = first_state(@is_canceled, should_run, @is_halted)
+  @states[job] = state
+  @follows_failure[job] = follows_failure
+  if state.is_settled { @unsettled -= 1 } else { @next = min(@next, job) }
+}
+
+// Whether a job is skipped doesn't depend on what its siblings have done.
+table first_state(is_canceled: Bool, should_run: Bool, is_halted: Bool) -> State {
+  true  | _     | _     => :canceled
+  false | false | _     => :skipped
+  false | true  | true  => :canceled
+  false | true  | false => :queued
 }
 
 // Returns the position of the first queued job.
@@ -253,6 +288,7 @@ pub fn Stage.finish(edit self, job: Size, ending: Ending, take outputs: Map<Text
   @outputs[job] = outputs
   @unsettled -= 1
   if state is :failed and @template.fail_fast and not @template.is_cleanup {
+    @is_halted = true
     cancel_unsettled(edit @states, edit @unsettled)
   }
 }

@@ -56,27 +56,27 @@ proof fn stays_due(template: Template, before: [Stage], after: [Stage], follows_
   }
 }
 
-// A step that opens no stage leaves each decision as right as it was.
-proof fn decisions_stand(before: [Stage], after: [Stage], follows_failure: [Bool]) {
+// Each decision that had been made stays as right as it was.
+proof fn decisions_stand(before: [Stage], after: [Stage]) {
   require all_advance(before, after)
-  require every position, stage in before { after[position].is_open == stage.is_open }
-  require every stage in before {
-    if stage.is_open {
-      every needed in stage.template.prerequisites { has_settled(before, needed) }
+  require are_opened_by_the_rules(before), are_decided_by_the_rules(before)
+  claim every stage in before {
+    if stage.is_open { has_history(stage.template, stage.history, after) }
+  }
+
+  claim every position, stage in before {
+    every job, state in stage.states {
+      state is :waiting or follows_the_rules(after[position], job, after)
     }
   }
 
-  require tracks_failures(before, follows_failure), skips_by_the_rules(before, follows_failure)
-  claim tracks_failures(after, follows_failure)
-  claim skips_by_the_rules(after, follows_failure)
-
   settled_stages_stay(before, after)
-  prove every position, stage in before {
+  prove every stage in before {
     if stage.is_open {
-      is_equally_due(stage.template, before, after, follows_failure[position])
+      is_equally_due(stage.template, before, after, stage.history.has_failure)
     }
   } by {
-    stays_due(stage.template, before, after, follows_failure[position])
+    stays_due(stage.template, before, after, stage.history.has_failure)
   }
 }
 
@@ -116,11 +116,11 @@ proof fn settles(schedule: Schedule, position: Int) {
 proof fn no_failure_is_invented(schedule: Schedule, position: Int) {
   require 0 <= position < schedule.stages.size, schedule.stages[position].is_open
   require every stage in schedule.stages { not stage.states.has(:failed) }
-  claim not schedule.follows_failure[position]
+  claim not holds_failure(schedule.stages[position])
   decreases schedule.ranks[position]
 
   prove every needed in schedule.stages[position].template.prerequisites {
-    not schedule.follows_failure[needed]
+    not holds_failure(schedule.stages[needed])
   } by {
     no_failure_is_invented(schedule, needed)
   }
@@ -128,7 +128,7 @@ proof fn no_failure_is_invented(schedule: Schedule, position: Int) {
 
 proof fn failure_is_passed_on(schedule: Schedule, chain: [Size]) {
   require leads_to_failure(schedule.stages, chain), schedule.stages[chain[0]].is_open
-  claim schedule.follows_failure[chain[0]]
+  claim schedule.stages[chain[0]].history.has_failure
 
   prove has_settled(schedule.stages, chain[1])
 
