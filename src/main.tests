@@ -565,3 +565,27 @@ test "a broken build's output doesn't meet a condition" {
     expect result.exit_code == 0 and states_in(result.stdout) == "passed tolerated passed skipped"
   })
 }
+
+test "a job with no match is refused before anything runs" {
+  (build, message) = each(
+    (
+      `"os": ["linux", "mac", "win"]}, "exclude": [{"os": "mac"}]`,
+      "test (os=mac, py=1) has no match in build",
+    ),
+    (`"platform": ["linux", "mac", "win"]}`, "test shares no setting with build"),
+  )
+  templates = [
+    `"build": {"run": "pass", "matrix": {` + build + "}",
+    `"test": {"matrix": {"os": ["linux", "mac", "win"], "py": [1, 2]}, `
+      + `"needs_matching": ["build"], "run": "pass"}`,
+  ]
+
+  with_pipeline(templates.join(", "), () => {
+    expect run_command("{each("--jobs 4", "--list")} p.json") == CommandResult {
+      exit_code: 2,
+      stderr: "matrix: templates.test.needs_matching: {message}\n",
+    }
+
+    expect Exec.calls.is_empty()
+  })
+}

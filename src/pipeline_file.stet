@@ -2,6 +2,7 @@
 import json { Node }
 import scan
 import ./condition { Condition }
+import ./matching { Matching, shared_axes }
 import ./matrix { Axis, Choice, Combination, Matrix, Pattern }
 import ./operand { Scope }
 import ./plan { Input, Plan, Template, When, are_jobs_of }
@@ -17,7 +18,7 @@ pub Mistake is Shown {
 
 const template_fields: List<Str> = [
   "run", "matrix", "include", "exclude", "needs", "when", "if", "tolerate", "fail_fast", "cleanup",
-  "inputs", "timeout_seconds",
+  "inputs", "timeout_seconds", "needs_matching",
 ]
 
 // The position of each template in the file, by its name.
@@ -68,13 +69,43 @@ fn read_plan(root: Node) -> Plan {
   for position, member in members { positions[member.name] = position }
 
   templates = members.map(member => read_template(member.name, member.value, positions))
-  Plan.new(templates) catch cycle {
+  pipeline = Plan.new(templates) catch cycle {
     names = cycle.nodes.map(position => members[position].name)
     fail Mistake {
       place: "templates.{names[0]}",
       message: "waits for itself: {names.join(" -> ")} -> {names[0]}",
     }
   }
+
+  for position, member in members {
+    check_matches(
+      pipeline.templates[position],
+      pipeline.templates,
+      member.value.at("needs_matching"),
+    )
+  }
+
+  pipeline
+}
+
+// A job with no match would wait for nothing, and one with no setting to match by for everything.
+fn check_matches(template: Template, templates: [Template], node: Node) {
+  for source in template.matched {
+    if shared_axes(template, templates[source]).is_empty() {
+      fail mistake(node, "{template.name} shares no setting with {templates[source].name}")
+    }
+  }
+
+  unmatched = template.matched.filter_map(source => {
+    job = try Matching.new(template, templates[source]).first_unmatched()
+    (job, source)
+  })
+
+  (job, source) = unmatched.min_by(each => each.0) else return
+  fail mistake(
+    node,
+    "{template.label(template.jobs[job])} has no match in {templates[source].name}",
+  )
 }
 
 fn members_of(root: Node) -> List<json.Member> { root.at("templates").entries().list() }
@@ -108,15 +139,18 @@ fn read_template(name: Str, node: Node, positions: Positions) -> Template {
   condition = read_condition(node.at("if"), when, scope)
   inputs = read_inputs(node.at("inputs"), scope)
   needed = optional_items(node.at("needs")).map(item => read_need(item, positions))
+  listed = read_listed(node.at("needs_matching"), needed, positions)
   mentioned =
     (condition.operands() + inputs.map(input => input.value)).filter_map(each => each.mentioned())
 
+  jobs = plan.jobs_of(matrix, tolerated)
   template = Template {
     name,
     command: read_code(node.at("run")),
     axes,
-    jobs: plan.jobs_of(matrix, tolerated),
-    prerequisites: needed + mentioned,
+    prerequisites: needed + listed + mentioned,
+    matched: if jobs.is_empty() { [] } else { listed },
+    jobs,
     inputs,
     when,
     condition,
@@ -184,6 +218,21 @@ fn variable_name(member: json.Member) -> Text {
 fn read_need(node: Node, positions: Positions) -> Size {
   name = node.text()
   positions.get(name) else fail mistake(node, "there's no template named {json.quote(name)}")
+}
+
+// Returns each template of `needs_matching` once.
+fn read_listed(node: Node, needed: [Size], positions: Positions) -> List<Size> {
+  var listed = List<Size>()
+  for item in optional_items(node) {
+    source = read_need(item, positions)
+    if needed.has(source) {
+      fail mistake(item, "{json.quote(item.text())} is in \"needs\" too")
+    }
+
+    listed.push_unique(source)
+  }
+
+  listed
 }
 
 fn read_when(node: Node) -> When? {

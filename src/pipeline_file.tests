@@ -144,6 +144,8 @@ test "a template is refused exactly when it has to follow another, and names non
     (`"matrix": {"a": [1]}, "inputs": {"V": "matrix.a"}`, false),
     (`"include": []`, false),
     (`"needs": ["a"]`, true),
+    (`"needs_matching": []`, false),
+    (`"include": [], "needs_matching": ["a"]`, true),
     (`"needs": [], "if": "a.outputs.v == ''"`, true),
     (`"inputs": {"V": "a.result"}`, true),
   )
@@ -178,4 +180,65 @@ test "a mistake in a condition is refused" {
   expect field_refusal(`"if": "t.outputs.a == ''"`) == "templates.t: waits for itself: t -> t"
   expect field_refusal(`"if": "t.result == 'failed'"`)
     == `if: a result here could only be 'passed', so set "when" to failure or always`
+}
+
+// Template t has these fields. It comes after a, which runs on x and y, b, which runs on y and z,
+// and two that have no jobs or no settings.
+fn after_builds(fields: Str) -> Text {
+  templates = [
+    `"a": {"run": "a", "matrix": {"os": ["x", "y"]}}`,
+    `"b": {"run": "b", "matrix": {"os": ["y", "z"]}}`,
+    `"empty": {"run": "e", "matrix": {"os": []}}, "plain": {"run": "p"}`,
+    `"t": {"run": "t", ` + fields + "}",
+  ]
+
+  `{"templates": {` + templates.join(", ") + "}}"
+}
+
+fn matching_refusal(os: Str, listed: Str) -> Text {
+  refusal(after_builds(`"matrix": {"v": [1, 2], "os": ` + os + `}, "needs_matching": ` + listed))
+    .trim_prefix("templates.t.")
+}
+
+test "a listed template is a prerequisite, and is matched once however often it's named" {
+  fields = `"matrix": {"os": ["y"]}, "cleanup": true, "needs_matching": ["b", "a", "b"]`
+  template = parse(after_builds(fields)).templates[4]
+  expect template.matched == [1, 0] and template.prerequisites == [1, 0]
+  expect template_with(`"needs_matching": ` + each("[]", "null")).prerequisites.is_empty()
+}
+
+test "a listed template has to exist, and can't be needed too or wait for this one" {
+  expect matching_refusal(`["x"]`, `["c"]`) == `needs_matching[0]: there's no template named "c"`
+  expect matching_refusal(`["x"]`, `"a"`) == "needs_matching: must be a list"
+  os = each(`["x"]`, "[]")
+  expect matching_refusal(os, `["t"]`) == "templates.t: waits for itself: t -> t"
+  expect matching_refusal(os, `["b", "a"], "needs": ["a"]`)
+    == `needs_matching[1]: "a" is in "needs" too`
+  expect refusal(
+    `{"templates": {"a": {"run": "a", "needs": ["b"]}, "b": {"run": "b", "needs_matching": ["a"]}}}`
+  ) == "templates.a: waits for itself: a -> b -> a"
+}
+
+test "a listed template has to share a setting" {
+  expect matching_refusal(`["x"]`, `["a", "plain"]`)
+    == "needs_matching: t shares no setting with plain"
+  expect refusal(after_builds(each("", `"matrix": {"cpu": ["x"]}, `) + `"needs_matching": ["a"]`))
+    == "templates.t.needs_matching: t shares no setting with a"
+}
+
+test "the first job that has no match is named" {
+  expect matching_refusal(`["y"]`, `["a", "b"]`) == "accepted"
+  expect matching_refusal(`["y", "z", "w"]`, `["a"]`)
+    == "needs_matching: t (v=1, os=z) has no match in a"
+  expect matching_refusal(`["y", "x", "z"]`, `["a", "b"]`)
+    == "needs_matching: t (v=1, os=x) has no match in b"
+  expect matching_refusal(`["x"]`, `["empty"]`)
+    == "needs_matching: t (v=1, os=x) has no match in empty"
+  expect matching_refusal(`["x", "z"]`, `["a"], "exclude": [{"os": "z"}]`) == "accepted"
+}
+
+test "a template with no jobs needs the whole of what it lists" {
+  no_jobs = each(`"include": []`, `"matrix": {"os": ["w"]}, "exclude": [{"os": "w"}]`)
+  template = parse(after_builds(no_jobs + `, "needs_matching": ["a", "plain"]`)).templates[4]
+  expect template.prerequisites == [0, 3] and template.matched.is_empty()
 }

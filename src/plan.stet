@@ -61,9 +61,11 @@ pub data Template {
   // Each has all of its values, including those that only an inclusion gives.
   axes: List<Axis> = [],
   jobs: List<Job> = [Job {}],
-  // The positions in the plan of the templates that have to settle first: those that it needs, and
-  // those that it mentions.
+  // The positions in the plan of the templates that have to settle first: those that it needs,
+  // those that it matches and those that it mentions.
   prerequisites: List<Size> = [],
+  // The prerequisites in which each job waits only for its matches.
+  matched: List<Size> = [],
   when: When = :success,
   // Asked for each job, once `when` is met.
   condition: Condition = Condition.always(),
@@ -80,6 +82,9 @@ pub data Template {
     each => each.left.is_known_after(prerequisites) and each.right.is_known_after(prerequisites)
   )
     and inputs.all(input => input.value.is_known_after(prerequisites))
+    // A template with no jobs waits for the whole of each prerequisite.
+    and matched.all(source => prerequisites.has(source))
+    and (matched.is_empty() or not jobs.is_empty())
     // No two axes have the same name, and each job has a value for each.
     and Set.of(axes.map(axis => copy axis.name)).size == axes.size
     and jobs.all(job => job.values.size == axes.size)
