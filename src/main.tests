@@ -589,3 +589,202 @@ test "a job with no match is refused before anything runs" {
     expect Exec.calls.is_empty()
   })
 }
+
+// Writes a template whose command is its name.
+fn per_platform(name: Str, platforms: [Str], fields: Str = "") -> Text {
+  values = platforms.map(os => "\"{os}\"").join(", ")
+  "\"{name}\": \{\"run\": \"{name}\", \"matrix\": \{\"os\": [{values}]}{fields}}"
+}
+
+// Has this command take these numbers of seconds, and exit with these codes, the next few times
+// that it's run. After that it passes in a second.
+fn plays(command: Str, runs: [(Int, u8)]) {
+  script(command, Script { steps: [:sleep(1s)] })
+  for (seconds, code) in runs {
+    Exec.register_once("sh", Script { steps: [:sleep(1s * seconds)], code }, [command])
+  }
+}
+
+const tests_of_builds = `"test": {"run": "test", "needs_matching": ["build"], `
+  + `"matrix": {"os": ["linux", "mac", "win"], "py": [1, 2]}`
+
+test "a broken build skips only its own tests, and counts for what needs them all" {
+  templates = [
+    per_platform("build", ["linux", "mac", "win"], `, "fail_fast": false`),
+    tests_of_builds + "}",
+    `"publish": {"needs": ["test"], "run": "pass"}`,
+    `"alert": {"needs": ["test"], "when": "failure", "run": "pass"}`,
+  ]
+
+  with_pipeline(templates.join(", "), () => {
+    plays("build", [(1, 0), (1, 0), (1, 1)])
+    plays("test", [])
+    result = run_command("--jobs 4 p.json")
+    expect result.exit_code == 1
+    expect result.stdout == """
+      build
+        os=linux  passed
+        os=mac    passed
+        os=win    FAILED
+
+      test        py=1     py=2
+        os=linux  passed   passed
+        os=mac    passed   passed
+        os=win    skipped  skipped
+
+      publish  skipped
+      alert    passed
+
+      FAILED build (os=win): exit code 1
+      Verdict: failed (7 passed, 1 failed, 3 skipped)
+
+      """
+  })
+}
+
+fn starts_in(log: Str) -> List<Text> {
+  log.lines().filter_map(line => line.strip_suffix("] started").map(label => copy label[1..]))
+}
+
+test "a platform goes on to its end while another is building, once what it needs whole has settled" {
+  reads = `, "needs": ["version"], "needs_matching": ["build"], "if": "build.outputs.file != ''", `
+    + `"inputs": {"FILE": "build.outputs.file"}`
+  templates = [
+    `"version": {"run": "version"}`,
+    per_platform("build", ["mac", "linux"]),
+    per_platform("test", ["mac", "linux"], reads),
+    per_platform("tidy", ["mac", "linux"], `, "needs_matching": ["test"], "cleanup": true`),
+  ]
+
+  with_pipeline(templates.join(", "), () => {
+    for (os, time) in [("mac", 1m), ("linux", 1s)] {
+      builds = Script { steps: [:stdout("::output file=app-{os}\n"), :sleep(time)] }
+      Exec.register_once("sh", builds, ["build"])
+    }
+
+    plays("version", [(10, 0)])
+    plays("test", [])
+    plays("tidy", [])
+    process = start_command("--jobs 4 p.json")
+    wait(5s)
+    expect Exec.calls.size == 3
+    wait(25s)
+    expect variables()[3..] == ["FILE=app-linux MATRIX_OS=linux", "MATRIX_OS=linux"]
+    expect process.wait_for_exit(1m) == 0
+    expect variables()[5..] == ["FILE=app-mac MATRIX_OS=mac", "MATRIX_OS=mac"]
+    expect process.stdout().ends_with("Verdict: passed (7 passed)\n")
+  })
+}
+
+test "among the jobs that can start, the order is that of the file" {
+  templates = [
+    per_platform("test", ["mac", "linux"], `, "needs_matching": ["build"]`),
+    per_platform("build", ["linux", "mac"]),
+  ]
+
+  with_pipeline(templates.join(", "), () => {
+    plays("build", [])
+    plays("test", [])
+    expect starts_in(run_command("--jobs 1 p.json").stderr)
+      == ["build (os=linux)", "test (os=linux)", "build (os=mac)", "test (os=mac)"]
+  })
+}
+
+test "a tolerated match counts as skipped" {
+  templates = [
+    per_platform("build", ["linux", "mac", "win"], `, "tolerate": [{"os": "win"}]`),
+    tests_of_builds + `, "tolerate": [{"py": 2}]}`,
+    per_platform("pack", ["linux", "mac", "win"], `, "needs_matching": ["test"]`),
+    `"publish": {"needs": ["pack"], "run": "pass"}`,
+  ]
+
+  with_pipeline(templates.join(", "), () => {
+    plays("build", [(1, 0), (1, 0), (1, 1)])
+    plays("test", [(1, 0), (1, 0), (1, 0), (1, 1)])
+    plays("pack", [])
+    result = run_command("--jobs 1 p.json")
+    expect result.exit_code == 0
+    expect states_in(result.stdout)
+      == "passed passed tolerated "
+        + "passed passed passed tolerated skipped skipped passed passed skipped passed"
+  })
+}
+
+test "a broken build sets off only its own alert, and is passed on by a template with no jobs" {
+  templates = [
+    per_platform("build", ["linux", "win"], `, "fail_fast": false`),
+    per_platform("test", ["linux", "win"], `, "needs_matching": ["build"]`),
+    per_platform("alert", ["linux", "win"], `, "needs_matching": ["test"], "when": "failure"`),
+    `"extra": {"include": [], "needs_matching": ["build"], "run": "fail"}`,
+    `"page": {"needs": ["extra"], "when": "failure", "run": "pass"}`,
+  ]
+
+  with_pipeline(templates.join(", "), () => {
+    plays("build", [(1, 0), (1, 1)])
+    plays("test", [])
+    plays("alert", [])
+    result = run_command("--jobs 4 p.json")
+    expect result.exit_code == 1
+    expect states_in(result.stdout) == "passed FAILED passed skipped skipped passed passed"
+  })
+}
+
+test "a sibling that's waiting when a job fails never starts, and nothing after it starts early" {
+  fields = `, "needs_matching": ["build"], "if": "matrix.os != 'win'"`
+  templates = [
+    per_platform("build", ["linux", "mac", "win"]),
+    per_platform("test", ["linux", "mac", "win"], fields),
+    `"tidy": {"needs": ["test"], "cleanup": true, "run": "pass"}`,
+  ]
+
+  with_pipeline(templates.join(", "), () => {
+    plays("build", [(1, 0), (20, 0), (30, 0)])
+    plays("test", [(1, 1)])
+    result = run_command("--jobs 4 p.json")
+    expect result.exit_code == 1
+    expect states_in(result.stdout) == "passed passed passed FAILED canceled skipped passed"
+    expect result.stderr.ends_with("[build (os=win)] passed\n[tidy] started\n[tidy] passed\n")
+  })
+}
+
+test "a job reads the result of its matches" {
+  platforms = ["linux", "bsd", "mac", "win"]
+  fields = `, "needs_matching": ["build"], "when": "always", "inputs": {"GOT": "build.result"}`
+  templates = [
+    per_platform("build", platforms, `, "tolerate": [{"os": "bsd"}]`),
+    per_platform("note", platforms, fields),
+  ]
+
+  with_pipeline(templates.join(", "), () => {
+    plays("build", [(1, 0), (1, 1), (1, 1)])
+    plays("note", [])
+    expect run_command("--jobs 1 p.json").exit_code == 1
+    expect variables()[3..] == [
+      "GOT=passed MATRIX_OS=linux",
+      "GOT=skipped MATRIX_OS=bsd",
+      "GOT=failed MATRIX_OS=mac",
+      "GOT=canceled MATRIX_OS=win",
+    ]
+  })
+}
+
+test "after a signal, each platform is cleaned up as soon as its own build has stopped" {
+  templates = [
+    per_platform("build", ["mac", "linux"]),
+    per_platform("test", ["mac", "linux"], `, "needs_matching": ["build"]`),
+    per_platform("tidy", ["mac", "linux"], `, "needs_matching": ["test"], "cleanup": true`),
+  ]
+
+  with_pipeline(templates.join(", "), () => {
+    Exec.register_once("sh", Script { steps: [:sleep(1h)], ignores_signals: true })
+    plays("build", [(60, 0)])
+    plays("tidy", [])
+    process = start_command("--jobs 4 p.json")
+    wait(1s)
+    process.signal(:int)
+    wait(4s)
+    expect starts_in(process.stderr())[2..] == ["tidy (os=linux)"]
+    expect process.wait_for_exit(5s) == 130
+    expect states_in(process.stdout()) == "canceled canceled canceled canceled passed passed"
+  })
+}

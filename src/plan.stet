@@ -89,6 +89,9 @@ pub data Template {
     and Set.of(axes.map(axis => copy axis.name)).size == axes.size
     and jobs.all(job => job.values.size == axes.size)
 
+// Whether the jobs wait for the whole of this prerequisite, and not just for their matches in it.
+pub fn Template.needs_whole(self, prerequisite: Size) -> Bool { not @matched.has(prerequisite) }
+
 // A variable that each of a template's jobs is given.
 pub data Input { variable: Text, value: Operand }
 

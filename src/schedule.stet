@@ -2,9 +2,13 @@
 part guarantees, proofs/schedule
 
 import ./condition { Condition }
+import ./gate { Gate }
 import ./operand { Operand }
 import ./plan { Job, Plan, Template, When, is_by_rank, ranks_above }
-import ./rules { answers, has_settled, holds_failure, is_due, meets_when, operand_value }
+import ./rules {
+  answers, can_be_decided, has_settled, holds_failure, is_due, meets_when, operand_value,
+  waits_for_failure,
+}
 import ./stage {
   Activity, Ending, History, Stage, State, is_unmoved, only_advances, output_lines, result_of,
   siblings_follow,
@@ -18,6 +22,8 @@ pub type Verdict = passed | failed | canceled
 pub type Schedule {
   pub readonly stages: List<Stage>,
   pub readonly is_canceled: Bool = false,
+  // One for each stage.
+  gates: List<Gate>,
   // The positions of the stages, each after its prerequisites.
   order: List<Size>,
   // The plan's ranks, which show that there's no cycle.
@@ -44,12 +50,21 @@ spec fn are_opened_by_the_rules(stages: [Stage]) -> Bool {
   }
 }
 
-// The prerequisites have settled, and this is what became of them.
+spec fn can_be_opened(template: Template, stages: [Stage]) -> Bool {
+  every needed in template.prerequisites {
+    template.matched.has(needed) or has_settled(stages, needed)
+  }
+}
+
+// The prerequisites that are needed whole have settled, and this is what became of them.
 spec fn has_history(template: Template, history: History, stages: [Stage]) -> Bool {
-  template.prerequisites.all(needed => has_settled(stages, needed))
-    and history.all_passed
-      == template.prerequisites.all(needed => result_of(stages[needed].states) is :passed)
-    and history.has_failure == template.prerequisites.any(needed => holds_failure(stages[needed]))
+  can_be_opened(template, stages)
+    and history.all_passed == template.prerequisites.all(
+      needed => template.matched.has(needed) or result_of(stages[needed].states) is :passed
+    )
+    and history.has_failure == template.prerequisites.any(
+      needed => not template.matched.has(needed) and holds_failure(stages[needed])
+    )
 }
 
 spec fn are_decided_by_the_rules(stages: [Stage]) -> Bool {
@@ -58,10 +73,12 @@ spec fn are_decided_by_the_rules(stages: [Stage]) -> Bool {
   }
 }
 
-// A job that's due is never skipped, and one that isn't is never queued.
+// No job is queued or skipped, let alone started, until all that it waits for has settled. One
+// that's due is never skipped, and one that isn't is never queued.
 spec fn follows_the_rules(stage: Stage, job: Int, stages: [Stage]) -> Bool {
   state = stage.states.get(job) else return false
-  stage.follows_failure[job] == stage.history.has_failure
+  can_be_decided(stage.template, job, stages)
+    and stage.follows_failure[job] == waits_for_failure(stage.template, job, stages)
     and if is_due(stage.template, job, stages, stage.follows_failure[job]) {
       state is not :skipped
     } else {
@@ -74,13 +91,15 @@ pub spec fn all_advance(before: [Stage], after: [Stage]) -> Bool {
     and every position, stage in before { only_advances(stage, after[position]) }
 }
 
-// Each stage that isn't open has a prerequisite to wait for, and no other has a job that's waiting.
+// Each job that's waiting, and each stage that isn't open, has something to wait for.
 spec fn none_is_ready(stages: [Stage]) -> Bool {
   every stage in stages {
     if stage.is_open {
-      not stage.states.has(:waiting)
+      every job, state in stage.states {
+        state is not :waiting or not can_be_decided(stage.template, job, stages)
+      }
     } else {
-      any needed in stage.template.prerequisites { not has_settled(stages, needed) }
+      not can_be_opened(stage.template, stages)
     }
   }
 }
@@ -101,7 +120,8 @@ pub fn Schedule.new(plan: Plan) -> Schedule {
   claim every id: JobId { result.activity(id) is :idle }
 
   stages = plan.templates.map(template => Stage.new(template))
-  Schedule { stages, order: plan.order, ranks: plan.ranks }
+  gates = plan.templates.map(template => Gate.new(template, plan.templates))
+  Schedule { stages, gates, order: plan.order, ranks: plan.ranks }
 }
 
 // Returns the job that should start next. It stays queued until it's passed to `start`.
@@ -146,15 +166,29 @@ fn Schedule.decide_ready_jobs(edit self) {
   claim none_is_ready(@stages)
   claim every id: JobId { @activity(id) == (old self).activity(id) }
 
-  // A stage that skips all of its jobs settles at once, which can only make later ones ready.
+  // A job that's skipped settles at once, which can only make those of later stages ready.
   for rank in 0..@order.size {
     invariant all_advance(old @stages, @stages)
     invariant every id: JobId { @activity(id) == (old self).activity(id) }
 
     position = @order[rank]
-    if not @is_ready(@stages[position]) { continue }
-    @open(position)
-    for job in 0..@stages[position].states.size { @decide(JobId { stage: position, job }) }
+    if @is_ready(@stages[position]) { @open(position) }
+    if @stages[position].is_open and not @stages[position].is_settled() {
+      @decide_jobs_of(position)
+    }
+  }
+}
+
+// Decides each job of an open stage whose matches have settled.
+fn Schedule.decide_jobs_of(edit self, position: Size) {
+  proved require position < @stages.size and @stages[position].is_open
+  claim every id: JobId { @activity(id) == (old self).activity(id) }
+
+  @gates[position].update(@stages)
+  while @gates[position].to_check.last() is some(job) {
+    id = JobId { stage: position, job }
+    if @state(id) is :waiting and @gates[position].is_clear(job) { @decide(id) }
+    @gates[position].mark_checked()
   }
 }
 
@@ -214,9 +248,9 @@ pub fn Schedule.cancel(edit self) {
 
 pub fn Schedule.state(self, id: JobId) -> State { @stages[id.stage].states[id.job] }
 
-// Returns the name and the value of each input of a job whose prerequisites have settled.
+// Returns the name and the value of each input of a job that has been decided.
 pub fn Schedule.inputs(self, id: JobId) -> List<(Text, Text)> {
-  require @stages[id.stage].is_open
+  require @state(id) is not :waiting
   spec template = @stages[id.stage].template
   claim result.size == template.inputs.size
   claim every position, input in template.inputs {
@@ -229,10 +263,9 @@ pub fn Schedule.inputs(self, id: JobId) -> List<(Text, Text)> {
 
 fn Schedule.value_of(self, operand: Operand, reader: JobId) -> Text {
   // Conditions and inputs only see other jobs through this function.
-  proved require match operand {
-    :result(source) | :output(source, _) => has_settled(@stages, source)
-    :literal(_) | :setting(_) => true
-  }
+  proved require reader.stage < @stages.size
+  proved require operand.is_known_after(@stages[reader.stage].template.prerequisites)
+  proved require can_be_decided(@stages[reader.stage].template, reader.job, @stages)
 
   claim result == operand_value(operand, @stages[reader.stage].template, reader.job, @stages)
 
@@ -241,7 +274,8 @@ fn Schedule.value_of(self, operand: Operand, reader: JobId) -> Text {
   match operand {
     :literal(text) => text
     :setting(axis) => job.values[axis]
-    :result(source) => @stages[source].result().name
+    :result(source) =>
+      (@gates[reader.stage].result(reader.job, source) else @stages[source].result()).name
     :output(source, name) => @stages[source].output(name, template, job)
   }
 }
@@ -288,19 +322,20 @@ pub fn Schedule.verdict(self) -> Verdict {
 }
 
 fn Schedule.is_ready(self, stage: Stage) -> Bool {
-  not stage.is_open and stage.template.prerequisites.all(needed => @stages[needed].is_settled())
+  not stage.is_open
+    and stage.template.prerequisites.all(
+      needed => not stage.template.needs_whole(needed) or @stages[needed].is_settled()
+    )
 }
 
 fn Schedule.open(edit self, position: Size) {
   proved require position < @stages.size
-  proved require every needed in @stages[position].template.prerequisites {
-    has_settled(@stages, needed)
-  }
-
+  proved require can_be_opened(@stages[position].template, @stages)
   claim every id: JobId { @activity(id) == (old self).activity(id) }
   claim @stages[position].is_open
 
-  needs = @stages[position].template.prerequisites
+  template = @stages[position].template
+  needs = template.prerequisites.filter(needed => template.needs_whole(needed))
   history = History {
     all_passed: needs.all(needed => @stages[needed].result() is :passed),
     has_failure: needs.any(needed => @stages[needed].passes_on_failure()),
@@ -315,19 +350,18 @@ fn Schedule.decide(edit self, id: JobId) {
   claim every each: JobId { @activity(each) == (old self).activity(each) }
 
   stage = @stages[id.stage]
-  history = stage.history
-  should_run = is_when_met(stage.template.when, history.all_passed, history.has_failure)
-    and @meets_condition(id)
-  @stages[id.stage].decide(id.job, should_run, history.has_failure)
+  matches = @gates[id.stage].history(id.job)
+  all_passed = stage.history.all_passed and matches.all_passed
+  follows_failure = stage.history.has_failure or matches.has_failure
+  should_run =
+    is_when_met(stage.template.when, all_passed, follows_failure) and @meets_condition(id)
+  @stages[id.stage].decide(id.job, should_run, follows_failure)
   proof decisions_stand(old @stages, @stages)
 }
 
 fn Schedule.meets_condition(self, id: JobId) -> Bool {
   proved require id.stage < @stages.size
-  proved require every needed in @stages[id.stage].template.prerequisites {
-    has_settled(@stages, needed)
-  }
-
+  proved require can_be_decided(@stages[id.stage].template, id.job, @stages)
   claim result == @stages[id.stage].template.condition.is_true(
     answers(@stages[id.stage].template, id.job, @stages)
   )

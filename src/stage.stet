@@ -19,7 +19,7 @@ pub type Activity = idle | active | ran
 // How a job's command ended.
 pub type Ending = succeeded | failed | stopped
 
-// How a whole template went, as the templates that need it see it.
+// How a whole template went, or a job's matches in it, as the jobs that follow see it.
 pub type Result = passed | failed | skipped | canceled
 
 // What became of some of a job's prerequisites.
@@ -37,7 +37,9 @@ pub type Stage {
   pub readonly outputs: List<Map<Text, Text>>,
   // For each job that has been decided, whether one that it waited for failed, however far back.
   pub readonly follows_failure: List<Bool>,
-  // Whether the prerequisites have settled, so that the jobs can be decided.
+  // The jobs that have settled, in the order that they did.
+  pub readonly settled: List<Size> = [],
+  // Whether the prerequisites that are needed whole have settled, so that jobs can be decided.
   pub readonly is_open: Bool = false,
   // What became of those prerequisites.
   pub readonly history: History = History {},
@@ -52,6 +54,8 @@ pub type Stage {
   claim @states.size == @template.jobs.size and @outputs.size == @states.size
   claim @follows_failure.size == @states.size
   claim @unsettled == @states.count(state => not state.is_settled)
+  claim every job in @settled { job < @states.size and @states[job].is_settled }
+  claim every job, state in @states { @settled.has(job) or not state.is_settled }
   claim every state in @states { @is_open or state is :waiting }
   claim not (@is_canceled and @template.is_cleanup)
   claim @is_halted == (@template.fail_fast and not @template.is_cleanup and @states.has(:failed))
@@ -87,6 +91,7 @@ pub spec fn only_advances(before: Stage, after: Stage) -> Bool {
   identical(after.template, before.template)
     and (not before.is_open or (after.is_open and after.history == before.history))
     and (after.is_canceled or not before.is_canceled)
+    and before.settled.is_prefix_of(after.settled)
     and every job, state in before.states {
       (after.states[job] == state or progress(after.states[job]) > progress(state))
         and (not state.is_settled or identical(after.outputs[job], before.outputs[job]))
@@ -234,7 +239,12 @@ pub fn Stage.decide(edit self, job: Size, should_run: Bool, follows_failure: Boo
   state = first_state(@is_canceled, should_run, @is_halted)
   @states[job] = state
   @follows_failure[job] = follows_failure
-  if state.is_settled { @unsettled -= 1 } else { @next = min(@next, job) }
+  if state.is_settled {
+    @settled.push(job)
+    @unsettled -= 1
+  } else {
+    @next = min(@next, job)
+  }
 }
 
 // Whether a job is skipped doesn't depend on what its siblings have done.
@@ -286,10 +296,11 @@ pub fn Stage.finish(edit self, job: Size, ending: Ending, take outputs: Map<Text
   state = final_state(ending, @states[job], @template.jobs[job].is_tolerated)
   @states[job] = state
   @outputs[job] = outputs
+  @settled.push(job)
   @unsettled -= 1
   if state is :failed and @template.fail_fast and not @template.is_cleanup {
     @is_halted = true
-    cancel_unsettled(edit @states, edit @unsettled)
+    cancel_unsettled(edit @states, edit @settled, edit @unsettled)
   }
 }
 
@@ -323,10 +334,17 @@ pub fn Stage.cancel(edit self) {
 
   if @template.is_cleanup { return }
   @is_canceled = true
-  if @is_open { cancel_unsettled(edit @states, edit @unsettled) }
+  if @is_open {
+    cancel_unsettled(edit @states, edit @settled, edit @unsettled)
+  }
 }
 
-fn cancel_unsettled(edit states: List<State>, edit unsettled: Size) {
+// A job that's waiting goes on waiting, so that nothing after it can start early.
+fn cancel_unsettled(edit states: List<State>, edit settled: List<Size>, edit unsettled: Size) {
+  for job, state in states {
+    if state is :queued { settled.push(job) }
+  }
+
   states = states.map(state => after_cancel(state))
   unsettled = states.count(state => not state.is_settled)
 }
