@@ -32,7 +32,8 @@ type Question =
 data Shape {
   axes: Axes,
   cells: [Cell; 4],
-  links: [Link; 4],  // one for each of the templates before it
+  links: [Link; 4],      // one for each of the templates before it
+  is_listed: [Bool; 4],  // whether each of those is in `needs_matching`, and so not in `needs`
   when: When?,
   condition: Question?,
   fail_fast: Bool,
@@ -80,7 +81,9 @@ fn Shape.prerequisites(self, position: Size) -> List<Size> {
   condition = @question(position).map(question => question.written(self, position)) else ""
   var found = List<Size>()
   for source, link in @links[..position] {
-    if link is not :unrelated or condition.contains("t{source}.") { found.push(source) }
+    if link is not :unrelated or @is_listed[source] or condition.contains("t{source}.") {
+      found.push(source)
+    }
   }
 
   found
@@ -98,6 +101,16 @@ fn Shape.accepted(self, position: Size) -> Shape {
   }
 
   shape
+}
+
+fn ModelJob.agrees_with(self, other: ModelJob) -> Bool {
+  not @settings.any(ours => other.settings.any(theirs => ours.0 == theirs.0 and ours.1 != theirs.1))
+}
+
+fn Shape.can_list(self, source: Shape) -> Bool {
+  @jobs().is_empty()
+    or (@axis_names().any(name => source.axis_names().has(name))
+      and @jobs().all(job => source.jobs().any(other => job.agrees_with(other))))
 }
 
 fn Question.asks_result(self) -> Bool {
@@ -144,9 +157,14 @@ fn Shape.patterns(self, role: Role) -> Text {
 }
 
 fn Shape.written(self, position: Size) -> Text {
-  var needs = List<Text>(), inputs = List<(Text, Text)>()
+  var needs = List<Text>(), listed = List<Text>(), inputs = List<(Text, Text)>()
   for source, link in @links[..position] {
-    if link is :needed { needs.push("\"t{source}\"") }
+    if @is_listed[source] {
+      listed.push("\"t{source}\"")
+    } else if link is :needed {
+      needs.push("\"t{source}\"")
+    }
+
     if link is not :is_read { continue }
     inputs.push(("result{source}", "\"t{source}.result\""))
     for output in Output.all {
@@ -169,6 +187,7 @@ fn Shape.written(self, position: Size) -> Text {
     fields.push(("tolerate", @patterns(:tolerated)))
   }
 
+  if not listed.is_empty() { fields.push(("needs_matching", "[{listed.join(", ")}]")) }
   if @when is some(when) { fields.push(("when", json.quote(when.name))) }
   if @question(position) is some(question) {
     fields.push(("if", json.quote(question.written(self, position))))
@@ -182,12 +201,11 @@ fn Shape.written(self, position: Size) -> Text {
 // ## The model
 
 // Its templates are in the order of the shapes. With `is_reversed`, the file has them the other way
-// round, so that they need those that come after them. A template has no states until it has been
-// decided which of its jobs run.
+// round, so that they need those that come after them.
 type Model {
   shapes: List<Shape>,
   is_reversed: Bool,
-  states: List<List<State>?>,
+  states: List<List<State>>,
   ended: List<JobId> = [],
   is_canceled: Bool = false,
 }
@@ -198,6 +216,12 @@ fn Model.place(self, position: Size) -> Size {
 }
 
 fn Model.in_file(self, id: JobId) -> JobId { JobId { stage: @place(id.stage), job: id.job } }
+
+fn Model.new(shapes: [Shape], is_reversed: Bool) -> Model {
+  accepted = List.filled_by(shapes.size, position => shapes[position].accepted(position))
+  states = accepted.map(shape => shape.jobs().map(_ => State.waiting))
+  Model { shapes: accepted, is_reversed, states }
+}
 
 fn Model.read_plan(self) -> Plan {
   members = List.filled_by(@shapes.size, at => {
@@ -218,36 +242,57 @@ fn Model.prerequisites(self, position: Size) -> List<Size> {
   @shapes[position].prerequisites(position)
 }
 
-fn Model.has(self, position: Size, wanted: [State]) -> Bool {
-  @states[position] is some(states) and states.any(state => wanted.has(state))
+fn Model.state(self, id: JobId) -> State { @states[id.stage][id.job] }
+
+fn Model.is_done(self, id: JobId) -> Bool {
+  @state(id) is not :waiting | :queued | :running | :stopping
 }
 
-fn Model.is_done(self, position: Size) -> Bool {
-  @states[position] is not none and not @has(position, [:queued, :running, :stopping])
+fn Model.jobs_of(self, stage: Size) -> List<JobId> {
+  List.filled_by(@states[stage].size, job => JobId { stage, job })
 }
 
-fn Model.has_failed_ancestor(self, position: Size) -> Bool {
-  @prerequisites(position).any(needed => @has(needed, [:failed]) or @has_failed_ancestor(needed))
+fn Model.matches(self, source: Size, id: JobId) -> List<JobId> {
+  @jobs_of(source).filter(other => @job(id).agrees_with(@job(other)))
 }
 
-fn Model.result(self, position: Size) -> Result {
-  if @has(position, [:failed]) { return :failed }
-  if @has(position, [:canceled]) { return :canceled }
-  if @has(position, [:passed, :tolerated]) { :passed } else { :skipped }
+// Returns all the jobs that this one waits for, directly or through others.
+fn Model.awaited(self, id: JobId) -> List<JobId> {
+  Set.of(@prerequisites(id.stage).flat_map(source => {
+    if not @shapes[id.stage].is_listed[source] { return @whole_of(source) }
+    @with_awaited(@matches(source, id))
+  })).keys()
+}
+
+fn Model.with_awaited(self, jobs: [JobId]) -> List<JobId> {
+  jobs + jobs.flat_map(id => @awaited(id))
+}
+
+// A template with no jobs still waits, and for the whole of those that it lists.
+fn Model.whole_of(self, stage: Size) -> List<JobId> {
+  if not @states[stage].is_empty() { return @with_awaited(@jobs_of(stage)) }
+  @prerequisites(stage).flat_map(source => @whole_of(source))
+}
+
+fn Model.result(self, source: Size, reader: JobId) -> Result {
+  is_listed = @shapes[reader.stage].is_listed[source]
+  jobs = if is_listed { @matches(source, reader) } else { @jobs_of(source) }
+  states = jobs.map(id => @state(id))
+  if states.has(:failed) { return :failed }
+  if states.has(:canceled) { return :canceled }
+  if states.has(:passed) or (states.has(:tolerated) and not is_listed) { :passed } else { :skipped }
 }
 
 fn Model.job(self, id: JobId) -> ModelJob { @shapes[id.stage].jobs()[id.job] }
 
 fn Model.output(self, source: Size, output: Output, reader: JobId) -> Text {
-  own = @job(reader).settings
+  own = @job(reader)
   shape = @shapes[reader.stage]
   sees_tolerated = shape.is_cleanup or shape.runs_on() is :failure | :always
   var lines = List<Text>()
   for position, job in @shapes[source].jobs() {
-    disagrees =
-      job.settings.any(theirs => own.any(ours => ours.0 == theirs.0 and ours.1 != theirs.1))
     id = JobId { stage: source, job: position }
-    if disagrees or not @ended.has(id) { continue }
+    if not own.agrees_with(job) or not @ended.has(id) { continue }
     if not sees_tolerated and @jobs_in([:tolerated]).has(id) { continue }
     if job.cell.outputs[Int(output)] is some(word) { lines.push_unique(word.name) }
   }
@@ -269,7 +314,7 @@ fn Model.answer(self, question: Question, reader: JobId) -> Bool {
   match question {
     :output_is(pick, output, term) => @value(:output(pick, output), reader) == @value(term, reader)
     :output_is_set(pick, output) => not @value(:output(pick, output), reader).is_empty()
-    :result_is(pick, result) => @result(Int(pick) % reader.stage) == result
+    :result_is(pick, result) => @result(Int(pick) % reader.stage, reader) == result
     :differ(left, right) => @value(left, reader) != @value(right, reader)
     :neither(left, right) => not @answer(left, reader) and not @answer(right, reader)
     :both(left, right) => @answer(left, reader) and @answer(right, reader)
@@ -280,7 +325,7 @@ fn Model.inputs(self, reader: JobId) -> List<(Text, Text)> {
   var inputs = List<(Text, Text)>()
   for source, link in @shapes[reader.stage].links[..reader.stage] {
     if link is not :is_read { continue }
-    inputs.push(("result{source}", @result(source).name))
+    inputs.push(("result{source}", @result(source, reader).name))
     for output in Output.all {
       inputs.push(("{output.name}{source}", @output(source, output, reader)))
     }
@@ -292,23 +337,25 @@ fn Model.inputs(self, reader: JobId) -> List<(Text, Text)> {
 fn Model.first_state(self, id: JobId) -> State {
   shape = @shapes[id.stage]
   if @is_canceled and not shape.is_cleanup { return :canceled }
-  all_passed = @prerequisites(id.stage).all(needed => @result(needed) is :passed)
+  all_passed = @prerequisites(id.stage).all(needed => @result(needed, id) is :passed)
+  follows_failure = @awaited(id).any(each => @state(each) is :failed)
   runs = match shape.runs_on() {
-    :success => all_passed and not @has_failed_ancestor(id.stage)
-    :failure => @has_failed_ancestor(id.stage)
+    :success => all_passed and not follows_failure
+    :failure => follows_failure
     :always => true
   }
 
   is_met = shape.question(id.stage) is not some(question) or @answer(question, id)
-  if runs and is_met { :queued } else { :skipped }
+  if not (runs and is_met) { return :skipped }
+  has_failed_fast = shape.fail_fast and not shape.is_cleanup and @states[id.stage].has(:failed)
+  if has_failed_fast { :canceled } else { :queued }
 }
 
 // They're in the order of the file.
 fn Model.jobs_in(self, wanted: [State]) -> List<JobId> {
   var found = List<JobId>()
   for at in 0..@shapes.size {
-    states = @states[@place(at)] else continue
-    for job, state in states {
+    for job, state in @states[@place(at)] {
       if wanted.has(state) { found.push(JobId { stage: @place(at), job }) }
     }
   }
@@ -316,15 +363,14 @@ fn Model.jobs_in(self, wanted: [State]) -> List<JobId> {
   found
 }
 
-fn Model.set(edit self, id: JobId, state: State) {
-  if edit @states[id.stage] is some(states) { states[id.job] = state }
-}
+fn Model.set(edit self, id: JobId, state: State) { @states[id.stage][id.job] = state }
 
 fn Model.start(edit self) -> JobId? {
   for stage in 0..@shapes.size {
-    if @states[stage] is none and @prerequisites(stage).all(needed => @is_done(needed)) {
-      count = @shapes[stage].jobs().size
-      @states[stage] = List.filled_by(count, job => @first_state(JobId { stage, job }))
+    for id in @jobs_of(stage) {
+      if @state(id) is :waiting and @awaited(id).all(each => @is_done(each)) {
+        @set(id, @first_state(id))
+      }
     }
   }
 
@@ -390,18 +436,12 @@ fn take_step(edit schedule: Schedule, edit model: Model, step: Step) {
 
   for position, states in model.states {
     stage = schedule.stages[model.place(position)]
-    expect stage.states == (states else List.filled(stage.states.size, State.waiting))
+    expect stage.states == states
   }
 }
 
-test "agrees with the model in any order of events, and every job settles" (
-  shapes: [Shape; 5],
-  is_reversed: Bool,
-  endings: List<(u8, Ending, Bool)>,
-  cancel_at: u8?,
-) {
-  accepted = List.filled_by(shapes.size, position => shapes[position].accepted(position))
-  var model = Model { shapes: accepted, is_reversed, states: shapes.map(_ => none) }
+fn compare(take start: Model, endings: [(u8, Ending, Bool)], cancel_at: u8?) {
+  var model = start
   var schedule = Schedule.new(model.read_plan())
 
   // There are at most 20 jobs, and each round ends one if any can run.
@@ -426,4 +466,52 @@ test "agrees with the model in any order of events, and every job settles" (
   }
 
   expect schedule.verdict() == expected
+}
+
+test "agrees with the model in any order of events, and every job settles" (
+  shapes: [Shape; 5],
+  is_reversed: Bool,
+  endings: List<(u8, Ending, Bool)>,
+  cancel_at: u8?,
+) {
+  unlisted = shapes.map(shape => Shape { ..shape, is_listed: [false; 4] })
+  compare(Model.new(unlisted, is_reversed), endings, cancel_at)
+}
+
+// Few templates could be listed if they were left to chance, so the first two get the settings for
+// it.
+test "agrees with the model when jobs wait for their matches" (
+  shapes: [Shape; 5],
+  is_reversed: Bool,
+  endings: List<(u8, Ending, Bool)>,
+  cancel_at: u8?,
+) {
+  var listing = shapes
+  listing[0].axes = :os_cpu
+  if listing[1].axis_names().is_empty() { listing[1].axes = :os }
+  for position in 0..listing.size {
+    for source in 0..position {
+      if not listing[position].can_list(listing[source]) {
+        listing[position].is_listed[source] = false
+      }
+    }
+  }
+
+  compare(Model.new(listing, is_reversed), endings, cancel_at)
+}
+
+test "a template can be listed exactly when the model says so" (
+  source: Shape,
+  lister: Shape,
+  is_reversed: Bool,
+) {
+  model = Model.new([source, Shape { ..lister, is_listed: [true; 4] }], is_reversed)
+  if lister.can_list(source) {
+    _ = model.read_plan()
+  } else {
+    expect model.read_plan() fails pipeline_file.Mistake {
+      place: "templates.t1.needs_matching",
+      ..,
+    }
+  }
 }
