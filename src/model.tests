@@ -1,5 +1,6 @@
 // A slow model of the README's rules, which shares no logic with the program. Each generated
 // pipeline is written as a file, so the comparison covers reading it too.
+import arrays
 import json
 import ./pipeline_file
 import ./plan { Plan, Template, When }
@@ -514,4 +515,34 @@ test "a template can be listed exactly when the model says so" (
       ..,
     }
   }
+}
+
+// Most generated jobs are skipped, or wait for a whole template. Here each template lists the one
+// before it, and nothing else holds its jobs back, so that one platform can get far ahead.
+test "agrees with the model along a chain of matches" (
+  shapes: [Shape; 5],
+  is_reversed: Bool,
+  endings: [(u8, Ending, Bool); 20],
+  cancel_at: u8?,
+) {
+  chain = List.filled_by(shapes.size, position => {
+    shape = shapes[position]
+    Shape {
+      ..shape,
+      axes: if shape.axes is :os_cpu | :cpu_os { shape.axes } else { :os },
+      cells: arrays.map(shape.cells, cell => Cell {
+        ..cell,
+        role: if cell.role is :tolerated { :tolerated } else { :ordinary },
+      }),
+      links: arrays.map([0, 1, 2, 3], source => if source == position - 1 {
+        Link.is_read
+      } else {
+        :unrelated
+      }),
+      is_listed: arrays.map([0, 1, 2, 3], source => source == position - 1),
+      condition: none,
+    }
+  })
+
+  compare(Model.new(chain, is_reversed), endings, cancel_at)
 }
