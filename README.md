@@ -12,6 +12,11 @@ What the jobs print goes to standard error, with each line labeled. The report g
 
     version  passed
 
+    build
+      os=linux    passed
+      os=mac      passed
+      os=windows  passed
+
     test          python=3.12  python=3.13  python=3.14
       os=linux    passed       passed       passed
       os=mac      -            passed       tolerated
@@ -22,7 +27,7 @@ What the jobs print goes to standard error, with each line labeled. The report g
     tidy     passed
 
     tolerated test (os=mac, python=3.14): exit code 1
-    Verdict: passed (8 passed, 1 tolerated, 1 skipped)
+    Verdict: passed (11 passed, 1 tolerated, 1 skipped)
 
 It exits with 0 if the run passed, 1 if it failed, 2 for a mistake in the pipeline or the options (and
 then nothing has run), and 3 if the report couldn't be written. A canceled run ends by its signal.
@@ -40,6 +45,7 @@ script. Only `run` is required.
 | `include` | More combinations, each with a value for every setting. It can be used without `matrix`. If `matrix` is left out or empty, `[]` gives no jobs. |
 | `exclude` | Patterns such as `{"os": "mac"}`. A combination that matches one is dropped, even an included one. |
 | `needs` | The prerequisites: templates whose jobs must all settle first. One that's mentioned in `if` or `inputs` is a prerequisite too. |
+| `needs_matching` | More prerequisites, in which each job waits only for its [matches](#waiting-only-for-matches). |
 | `when` | `success` (the default): every prerequisite passed, and nothing before them failed. `failure`: a prerequisite failed, or something before it did. It's refused if there are no prerequisites. `always`: either way. |
 | `if` | A further condition, asked for each combination. The job is skipped if it's false. |
 | `inputs` | Variables for the command, as in `{"VERSION": "version.outputs.number"}`. |
@@ -55,7 +61,7 @@ A job sets an output by printing the line `::output NAME=VALUE`. Inputs and cond
 | `'text'` | Itself. Write `''` for a quote. |
 | `matrix.os` | This job's setting. |
 | `build.outputs.file` | An output, or empty text if it was never set. If `build` has a matrix, it comes from the jobs that agree with this one on the settings that both have, with one line for each different value. What a tolerated failure set counts as never set, except for cleanup jobs and jobs whose `when` is `failure` or `always`. |
-| `build.result` | `failed` if any of its jobs did, or else `canceled` if any was, `skipped` if all were, and otherwise `passed`. A tolerated failure counts as passed. In `if`, it needs `when` to be `failure` or `always`. |
+| `build.result` | `failed` if any of its jobs did, or else `canceled` if any was, `skipped` if all were, and otherwise `passed`. A tolerated failure counts as passed. For a template in `needs_matching`, see [below](#waiting-only-for-matches). In `if`, it needs `when` to be `failure` or `always`. |
 
 An input that's over the system's limit for a variable fails its job unrun, even a cleanup job. On Linux that's
 usually 128 KB, counting the name, which 2,000 jobs reach with 70 bytes each.
@@ -72,6 +78,24 @@ order and not counting their labels, without holding up any job. Beyond that, a 
 waiting, and that time counts toward its timeout. From 130 MB, which takes many jobs or a huge line,
 ordinary jobs also wait to start. Signals and timeouts are still acted on, and cleanup jobs still start.
 No line is dropped, and the report follows the last of them.
+
+## Waiting only for matches
+
+With `"needs_matching": ["build"]`, each platform goes on without waiting for the others. A job's *matches* in
+`build` are the jobs that agree with it on every setting that both templates have. It may have several.
+
+- A job waits for its matches, even if `if` or `inputs` mentions `build`, and for the whole of each other
+  prerequisite. Then it's decided and can start, whatever its siblings are waiting for.
+- For `when` and `build.result`, only its matches count. Their result is `failed` if any failed, or else
+  `canceled` if any was, `passed` if any passed, and otherwise `skipped`. So a tolerated match counts as skipped.
+- A failure counts however far back it was, but only for the jobs that wait for it, directly or through others.
+- Under `fail_fast`, a sibling that's still waiting when a job fails never starts. Once what it waits for has
+  settled, it's skipped if its `when` or its `if` rules it out, and otherwise canceled. Nothing after it starts
+  before then, even after a signal.
+
+It's a mistake to name a template in both `needs` and `needs_matching`, to list one that shares no setting with
+this one, or to leave a job with no match. A template with no jobs is spared the last two, and waits as if its list
+were in `needs`.
 
 ## What's proved, and what's tested
 

@@ -3,12 +3,18 @@
     "version": {
       "run": "echo '::output number=1.4.0'; echo '::output channel=stable'"
     },
+    "build": {
+      "matrix": { "os": ["linux", "mac", "windows"] },
+      "run": "echo \"::output file=app-$MATRIX_OS.zip\""
+    },
     "test": {
       "matrix": { "os": ["linux", "mac"], "python": ["3.12", "3.13", "3.14"] },
       "include": [{ "os": "windows", "python": "3.13" }],
       "exclude": [{ "os": "mac", "python": "3.12" }],
+      "needs_matching": ["build"],
+      "inputs": { "FILE": "build.outputs.file" },
       "tolerate": [{ "python": "3.14" }],
-      "run": "sleep 1; test $MATRIX_OS-$MATRIX_PYTHON != mac-3.14"
+      "run": "echo testing $FILE; sleep 1; test $MATRIX_OS-$MATRIX_PYTHON != mac-3.14"
     },
     "publish": {
       "needs": ["test"],

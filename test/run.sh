@@ -106,7 +106,8 @@ expect_text out 'Verdict: passed (26 passed)'
 
 expect_exit 0 "$PROGRAM" --jobs 8 "$(dirname "$0")/../examples/release.json"
 expect_text err '[publish] | publishing 1.4.0'
-expect_text out 'Verdict: passed (8 passed, 1 tolerated, 1 skipped)'
+expect_text err '[test (os=windows, python=3.13)] | testing app-windows.zip'
+expect_text out 'Verdict: passed (11 passed, 1 tolerated, 1 skipped)'
 
 expect_exit 2 "$PROGRAM" missing
 expect_text err 'no such file or folder'
