@@ -1,3 +1,4 @@
+import ./matrix { Axis }
 import ./plan { Job, Template }
 
 fn template(name: Str, prerequisites: List<Size> = [], when: When = :success) -> Template {
@@ -73,4 +74,23 @@ test "a sibling that ends by itself as it's canceled keeps its own outcome" {
   expect schedule.state(second) == :stopping and not schedule.is_over()
   schedule.finish(second, ending)
   expect schedule.state(second) == state and schedule.verdict() == :failed
+}
+
+test "20,000 builds end one at a time, and each test starts as soon as its matches have" {
+  group_size = each(1, 10_000)
+  axes: List<Axis> = [Axis { name: "group", values: [] }]
+  jobs = List.filled_by(20_000, job => Job { values: ["{job / group_size}"] })
+  tests = Template { ..template("test", [1]), matched: [1], axes, jobs }
+  var schedule = Schedule.new(Plan.new([tests, Template { ..template("build"), axes, jobs }]))
+  for first in 0..jobs.size by group_size {
+    for stage in [Size(1), 0] {
+      for job in first..first + group_size {
+        id = JobId { stage, job }
+        expect schedule.start_next() == id
+        schedule.finish(id, :succeeded)
+      }
+    }
+  }
+
+  expect schedule.verdict() == :passed
 }

@@ -3,6 +3,7 @@
 import json
 import os
 import subprocess
+import time
 from pathlib import Path
 
 
@@ -53,3 +54,29 @@ assert verdict({
         "run": "true",
     },
 }) == "Verdict: passed (10 passed, 99990 skipped)"
+
+# Two templates of 20,000 jobs are matched one to one, and then in two groups. Most of the jobs are
+# skipped, so that the time goes to matching and not to starting commands.
+began = time.monotonic()
+settings = {"a": numbers(200), "b": numbers(100)}
+assert verdict({
+    "test": {"matrix": settings, "needs_matching": ["build"], "run": "rm $MATRIX_A-$MATRIX_B"},
+    "build": {"matrix": settings, "if": "matrix.a == matrix.b", "run": "touch $MATRIX_A-$MATRIX_B"},
+}) == "Verdict: passed (200 passed, 39800 skipped)"
+assert verdict({
+    "build": {
+        "matrix": {"os": ["linux", "win"], "a": numbers(10_000)},
+        "if": "matrix.a == '9999'",
+        "fail_fast": False,
+        "run": "test $MATRIX_OS = linux",
+    },
+    "test": {
+        "matrix": {"b": numbers(10_000), "os": ["linux", "win"]},
+        "needs_matching": ["build"],
+        "when": "always",
+        "if": "build.result == 'passed' and matrix.b == '7'",
+        "run": "test $MATRIX_OS = linux",
+    },
+}) == "Verdict: failed (2 passed, 1 failed, 39997 skipped)"
+seconds = time.monotonic() - began
+assert seconds < 10, f"matching took {seconds} seconds"
