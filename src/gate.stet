@@ -1,9 +1,12 @@
 // Finds the jobs of one template whose matches have settled, and keeps how those went. It only
 // looks at a job again when something that it waits for has settled, so its work grows with the
 // number of jobs, and not with the number of pairs.
-import ./matching { Matching }
+part proofs/gate
+
+import ./matching { Matching, are_matched }
 import ./plan { Template }
-import ./stage { History, Result, Stage }
+import ./rules { has_match, matches_have_settled, matches_hold_failure, result_of_matches }
+import ./stage { History, Result, Stage, State, all_advance, only_advances }
 
 pub type Gate {
   // One for each template that's matched.
@@ -21,36 +24,101 @@ type Watch {
   // How many of the source's settled jobs have been taken into account.
   seen: Size = 0,
 }
+  claim @progress.size == @matching.jobs.members.size
 
 // How many of a group's matches, from the first on, have been seen to settle. Once they all have,
 // the rest says how they went.
 data Progress { settled: Size = 0, result: Result = :skipped, has_failure: Bool = false }
 
-pub fn Gate.new(template: Template, templates: [Template]) -> Gate {
+// The gate pairs this template's jobs with their matches.
+pub spec fn Gate.is_for(self, template: Template, stages: [Stage]) -> Bool {
+  @watches.size == template.matched.size and every position, watch in @watches {
+    watch.source == template.matched[position]
+      and watch.source < stages.size
+      and watch.matching.pairs(template, stages[watch.source].template)
+  }
+}
+
+// All that the gate has seen is true of these stages, though more may have happened since.
+pub spec fn Gate.tracks(self, stages: [Stage]) -> Bool {
+  every watch in @watches {
+    watch.source < stages.size and watch.tracks(stages[watch.source])
+  }
+}
+
+// It has seen every job that has settled.
+pub spec fn Gate.is_current(self, stages: [Stage]) -> Bool {
+  every watch in @watches {
+    watch.source < stages.size and watch.seen >= stages[watch.source].settled.size
+  }
+}
+
+// The pairs are the same, and no job has become clear without being put down to be checked.
+pub spec fn Gate.follows_on(self, before: Gate) -> Bool {
+  @watches.size == before.watches.size
+    and every job in before.to_check { @to_check.has(job) }
+    and every position, watch in @watches { watch.follows_on(before.watches[position], @to_check) }
+}
+
+pub spec fn Gate.has_cleared(self, job: Int) -> Bool {
+  every watch in @watches { watch.has_cleared(job) }
+}
+
+pub fn Gate.new(template: Template, stages: [Stage]) -> Gate {
+  claim result.is_for(template, stages) and result.tracks(stages)
+  claim every job in 0..template.jobs.size { result.to_check.has(job) }
+
   Gate {
-    watches: template.matched.map(
-      source => Watch.new(source, Matching.new(template, templates[source]))
-    ),
+    watches: template.matched.map(source => Watch.new(template, source, stages[source])),
     to_check: List.filled_by(template.jobs.size, job => job),
   }
 }
 
-fn Watch.new(source: Size, take matching: Matching) -> Watch {
+fn Watch.new(template: Template, source: Size, stage: Stage) -> Watch {
+  claim result.source == source and result.tracks(stage)
+  claim result.matching.pairs(template, stage.template)
+
+  matching = Matching.new(template, stage.template)
   Watch { source, progress: List.filled(matching.jobs.members.size, Progress {}), matching }
 }
 
 // Takes in the jobs that have settled since the last call.
 pub fn Gate.update(edit self, stages: [Stage]) {
-  for edit watch in @watches {
-    while watch.seen < stages[watch.source].settled.size {
-      watch.see_next(stages[watch.source], edit @to_check)
+  proved require @tracks(stages)
+  claim @tracks(stages) and @is_current(stages) and @follows_on(old self)
+
+  for position in 0..@watches.size {
+    invariant @tracks(stages) and @follows_on(old self)
+    invariant every done in 0..position {
+      @watches[done].seen >= stages[@watches[done].source].settled.size
     }
+
+    source = @watches[position].source
+    @watches[position].update(stages[source], edit @to_check)
+  }
+}
+
+fn Watch.update(edit self, source: Stage, edit to_check: List<Size>) {
+  proved require @tracks(source)
+  claim @tracks(source) and @seen >= source.settled.size and @follows_on(old self, to_check)
+  claim every job in old to_check { to_check.has(job) }
+
+  while @seen < source.settled.size {
+    invariant @tracks(source) and @follows_on(old self, to_check)
+    invariant every job in old to_check { to_check.has(job) }
+    decreases source.settled.size - @seen
+
+    @see_next(source, edit to_check)
   }
 }
 
 // If that job was the last of its group to settle, the jobs that it's a match for are to be
 // checked.
 fn Watch.see_next(edit self, source: Stage, edit to_check: List<Size>) {
+  proved require @tracks(source) and @seen < source.settled.size
+  claim @tracks(source) and @seen == old @seen + 1 and @follows_on(old self, to_check)
+  claim every job in old to_check { to_check.has(job) }
+
   group = @matching.matches.group_of[source.settled[@seen]]
   @seen += 1
   if @has_settled(group) { return }
@@ -60,6 +128,10 @@ fn Watch.see_next(edit self, source: Stage, edit to_check: List<Size>) {
 
 // The first `known` of the matches are already known to have settled.
 fn progress_of(matches: [Size], known: Size, source: Stage) -> Progress {
+  proved require known <= matches.size and every job in matches { job < source.states.size }
+  proved require every at in 0..known { source.states[matches[at]].is_settled }
+  claim result.is_true_of(matches, source, source.settled.size)
+
   for settled in known..matches.size {
     if not source.states[matches[settled]].is_settled { return Progress { settled } }
   }
@@ -88,6 +160,8 @@ pub fn Gate.mark_checked(edit self) { _ = @to_check.pop() }
 
 // Whether all of this job's matches had settled by the last update.
 pub fn Gate.is_clear(self, job: Size) -> Bool {
+  claim result == @has_cleared(job)
+
   @watches.all(watch => watch.has_settled(watch.matching.jobs.group_of[job]))
 }
 

@@ -1,4 +1,6 @@
 // Pairs a template's jobs with their matches in a template of its `needs_matching`.
+part proofs/matching
+
 import ./matrix { Combination }
 import ./plan { Template, agree }
 
@@ -27,14 +29,21 @@ pub fn Matching.new(template: Template, source: Template) -> Matching {
   claim result.pairs(template, source)
 
   shared = shared_axes(template, source)
-  groups = group_numbers(
-    template.jobs.map(job => shared.map(axes => job.values[axes.0]))
-      + source.jobs.map(job => shared.map(axes => job.values[axes.1]))
-  )
+  keys = template.jobs.map(job => shared.map(axes => job.values[axes.0]))
+    + source.jobs.map(job => shared.map(axes => job.values[axes.1]))
+  groups = group_numbers(keys)
+  count = template.jobs.size
+  prove every job in 0..count {
+    every other in 0..source.jobs.size {
+      (groups[job] == groups[count + other]) == are_matched(template, job, source, other)
+    }
+  } by {
+    keys_decide(template, job, source, other, shared, keys[job], keys[count + other])
+  }
 
   Matching {
-    jobs: Partition.new(groups[..template.jobs.size], groups.size),
-    matches: Partition.new(groups[template.jobs.size..], groups.size),
+    jobs: Partition.new(groups[..count], groups.size),
+    matches: Partition.new(groups[count..], groups.size),
   }
 }
 
@@ -63,6 +72,8 @@ pub fn Matching.first_unmatched(self) -> Size? {
 
 // For each setting that both templates have, returns its position in the one and in the other.
 pub fn shared_axes(template: Template, source: Template) -> List<(Size, Size)> {
+  claim are_shared(result, template, source)
+
   var shared = List<(Size, Size)>()
   for position, axis in template.axes {
     for other, other_axis in source.axes {
@@ -81,6 +92,13 @@ fn group_numbers(keys: [Combination]) -> List<Size> {
   }
 
   var firsts = Map<Combination, Size>(), numbers = List<Size>()
-  for position, key in keys { numbers.push(firsts.get_or_insert(key, position)) }
+  for position, key in keys {
+    invariant numbers.size == position
+    invariant every each, first in firsts { first < position and keys[first] == each }
+    invariant every done, number in numbers { firsts.get(keys[done]) == number }
+
+    numbers.push(firsts.get_or_insert(key, position))
+  }
+
   numbers
 }

@@ -47,12 +47,26 @@ pub fn Plan.new(take templates: List<Template>) -> Plan fails graph.Cycle {
     rank_in(order, position) < order.size and order[rank_in(order, position)] == position
   }
 
+  proof has_each_once(order)
   prove every edge in edges { rank_in(order, edge.1) < rank_in(order, edge.0) }
   Plan { templates, order: order.map(position => Size(position)), ranks: proof_only(ranks) }
 }
 
 spec fn rank_in(order: [u32], position: Int) -> Int {
   order.find_where(each => each == position) else order.size
+}
+
+// An order that has room for no more than the positions, and has them all, has none of them twice.
+proof fn has_each_once(order: [u32]) {
+  require every position in 0..order.size {
+    rank_in(order, position) < order.size and order[rank_in(order, position)] == position
+  }
+
+  claim every rank, position in order { rank_in(order, position) == rank }
+
+  ranks = range_list(0, order.size).map(position => rank_in(order, position))
+  pigeonhole_in_range(ranks, rank => rank, 0, order.size)
+  prove every rank in 0..order.size { ranks.has(rank) }
 }
 
 pub data Template {

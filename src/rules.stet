@@ -16,7 +16,8 @@ pub spec fn holds_failure(stage: Stage) -> Bool {
   stage.states.has(:failed) or stage.history.has_failure or stage.follows_failure.has(true)
 }
 
-// These four are about the matches that the job at this position in the template has in `source`.
+// This and the next three are about the matches that the job at this position in the template has
+// in `source`.
 pub spec fn matches_have_settled(template: Template, position: Int, source: Stage) -> Bool {
   every other, state in source.states {
     if are_matched(template, position, source.template, other) { state.is_settled }

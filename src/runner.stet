@@ -7,9 +7,9 @@ import unix { SignalKind }
 import ./backlog { Backlog }
 import ./capture { Capture }
 import ./plan { Plan }
-import ./schedule { JobId, Schedule, all_advance }
+import ./schedule { JobId, Schedule }
 import ./shell { Lookout }
-import ./stage { Ending }
+import ./stage { Ending, all_advance }
 
 // How long a command has between SIGTERM and SIGKILL.
 const grace = 5s

@@ -2,16 +2,18 @@
 part guarantees, proofs/schedule
 
 import ./condition { Condition }
-import ./gate { Gate }
+import ./gate { Gate, holds_back_for_a_match, keeps_tracking, reports_truly }
+import ./matching { are_matched }
 import ./operand { Operand }
-import ./plan { Job, Plan, Template, When, is_by_rank, ranks_above }
+import ./plan { Job, Plan, Template, When, agree, is_by_rank, ranks_above }
 import ./rules {
-  answers, can_be_decided, has_settled, holds_failure, is_due, meets_when, operand_value,
+  answers, can_be_decided, has_settled, holds_failure, is_due, matches_have_settled,
+  matches_hold_failure, meets_when, operand_value, result_for, result_of_matches, has_match,
   waits_for_failure,
 }
 import ./stage {
-  Activity, Ending, History, Stage, State, is_unmoved, only_advances, output_lines, result_of,
-  siblings_follow,
+  Activity, Ending, History, Stage, State, all_advance, is_unmoved, only_advances, output_lines,
+  result_of, siblings_follow,
 }
 
 // A job, by the positions of its template in the plan and of its combination in the template.
@@ -36,6 +38,7 @@ pub type Schedule {
 
   claim are_opened_by_the_rules(@stages)
   claim are_decided_by_the_rules(@stages)
+  claim are_gates_of(@gates, @stages)
   claim every stage in @stages {
     stage.is_canceled == (@is_canceled and not stage.template.is_cleanup)
   }
@@ -76,6 +79,7 @@ spec fn are_decided_by_the_rules(stages: [Stage]) -> Bool {
 // No job is queued or skipped, let alone started, until all that it waits for has settled. One
 // that's due is never skipped, and one that isn't is never queued.
 spec fn follows_the_rules(stage: Stage, job: Int, stages: [Stage]) -> Bool {
+  opaque
   state = stage.states.get(job) else return false
   can_be_decided(stage.template, job, stages)
     and stage.follows_failure[job] == waits_for_failure(stage.template, job, stages)
@@ -86,22 +90,43 @@ spec fn follows_the_rules(stage: Stage, job: Int, stages: [Stage]) -> Bool {
     }
 }
 
-pub spec fn all_advance(before: [Stage], after: [Stage]) -> Bool {
-  after.size == before.size
-    and every position, stage in before { only_advances(stage, after[position]) }
+// The gates have cleared each job that's been decided, and have lost sight of none that's waiting.
+spec fn are_gates_of(gates: [Gate], stages: [Stage]) -> Bool {
+  gates.size == stages.size and every position, stage in stages {
+    gates[position].is_for(stage.template, stages)
+      and gates[position].tracks(stages)
+      and is_gate_of(gates[position], stage)
+  }
+}
+
+spec fn is_gate_of(gate: Gate, stage: Stage) -> Bool {
+  every job, state in stage.states {
+    if state is :waiting {
+      gate.to_check.has(job) or not gate.has_cleared(job)
+    } else {
+      gate.has_cleared(job)
+    }
+  }
 }
 
 // Each job that's waiting, and each stage that isn't open, has something to wait for.
 spec fn none_is_ready(stages: [Stage]) -> Bool {
-  every stage in stages {
-    if stage.is_open {
-      every job, state in stage.states {
-        state is not :waiting or not can_be_decided(stage.template, job, stages)
-      }
-    } else {
-      not can_be_opened(stage.template, stages)
+  every stage in stages { has_none_ready(stage, stages) }
+}
+
+spec fn has_none_ready(stage: Stage, stages: [Stage]) -> Bool {
+  if stage.is_open {
+    every job, state in stage.states {
+      state is not :waiting or not can_be_decided(stage.template, job, stages)
     }
+  } else {
+    not can_be_opened(stage.template, stages)
   }
+}
+
+spec fn changes_only(before: [Stage], after: [Stage], position: Int) -> Bool {
+  after.size == before.size
+    and every each, stage in before { each == position or identical(after[each], stage) }
 }
 
 spec fn none_is_queued(stages: [Stage], only_cleanup: Bool) -> Bool {
@@ -120,7 +145,7 @@ pub fn Schedule.new(plan: Plan) -> Schedule {
   claim every id: JobId { result.activity(id) is :idle }
 
   stages = plan.templates.map(template => Stage.new(template))
-  gates = plan.templates.map(template => Gate.new(template, plan.templates))
+  gates = plan.templates.map(template => Gate.new(template, stages))
   Schedule { stages, gates, order: plan.order, ranks: plan.ranks }
 }
 
@@ -159,7 +184,7 @@ pub fn Schedule.start(edit self, id: JobId) {
   }
 
   @stages[id.stage].start(id.job)
-  proof decisions_stand(old @stages, @stages)
+  proof decisions_stand(old @stages, @stages, @gates)
 }
 
 fn Schedule.decide_ready_jobs(edit self) {
@@ -170,26 +195,61 @@ fn Schedule.decide_ready_jobs(edit self) {
   for rank in 0..@order.size {
     invariant all_advance(old @stages, @stages)
     invariant every id: JobId { @activity(id) == (old self).activity(id) }
+    invariant every position, stage in @stages {
+      @ranks[position] >= rank or has_none_ready(stage, @stages)
+    }
 
-    position = @order[rank]
-    if @is_ready(@stages[position]) { @open(position) }
-    if @stages[position].is_open and not @stages[position].is_settled() {
-      @decide_jobs_of(position)
+    spec before = @stages
+    @decide_jobs_of(@order[rank])
+    prove every position, stage in @stages {
+      if @ranks[position] < rank { has_none_ready(stage, @stages) }
+    } by {
+      stays_unready(before, @stages, position, @order[rank])
     }
   }
 }
 
-// Decides each job of an open stage whose matches have settled.
+// Opens this stage if it's ready, and then decides each of its jobs whose matches have settled.
 fn Schedule.decide_jobs_of(edit self, position: Size) {
-  proved require position < @stages.size and @stages[position].is_open
+  proved require position < @stages.size
+  claim has_none_ready(@stages[position], @stages) and changes_only(old @stages, @stages, position)
   claim every id: JobId { @activity(id) == (old self).activity(id) }
 
-  @gates[position].update(@stages)
-  while @gates[position].to_check.last() is some(job) {
-    id = JobId { stage: position, job }
-    if @state(id) is :waiting and @gates[position].is_clear(job) { @decide(id) }
-    @gates[position].mark_checked()
+  if @is_ready(@stages[position]) { @open(position) }
+  if not @stages[position].is_open or @stages[position].is_settled() { return }
+
+  @update_gate(position)
+  while not @gates[position].to_check.is_empty() {
+    invariant all_advance(old @stages, @stages) and changes_only(old @stages, @stages, position)
+    invariant @stages[position].is_open and @gates[position].is_current(@stages)
+    invariant every id: JobId { @activity(id) == (old self).activity(id) }
+    decreases @gates[position].to_check.size
+
+    @check_next(position)
   }
+
+  proof has_decided_all(self, position)
+}
+
+fn Schedule.update_gate(edit self, position: Size) {
+  proved require position < @stages.size
+  claim identical(@stages, old @stages) and @gates[position].is_current(@stages)
+
+  @gates[position].update(@stages)
+  proof still_guards((old @gates)[position], @gates[position], @stages[position], @stages)
+}
+
+fn Schedule.check_next(edit self, position: Size) {
+  proved require position < @stages.size and @stages[position].is_open
+  proved require @gates[position].is_current(@stages) and not @gates[position].to_check.is_empty()
+  claim changes_only(old @stages, @stages, position) and @gates[position].is_current(@stages)
+  claim @gates[position].to_check.size < (old @gates)[position].to_check.size
+  claim every id: JobId { @activity(id) == (old self).activity(id) }
+
+  to_check = @gates[position].to_check
+  id = JobId { stage: position, job: to_check[to_check.size - 1] }
+  if @state(id) is :waiting and @gates[position].is_clear(id.job) { @decide(id) }
+  @gates[position].mark_checked()
 }
 
 fn Schedule.first_queued(edit self, only_cleanup: Bool) -> JobId? {
@@ -207,7 +267,7 @@ fn Schedule.first_queued(edit self, only_cleanup: Bool) -> JobId? {
     if only_cleanup and not @stages[position].template.is_cleanup { continue }
     spec before = @stages
     queued = @stages[position].first_queued()
-    proof decisions_stand(before, @stages)
+    proof decisions_stand(before, @stages, @gates)
     if queued is some(job) { return JobId { stage: position, job } }
   }
 
@@ -234,7 +294,7 @@ pub fn Schedule.finish(
   }
 
   @stages[id.stage].finish(id.job, ending, outputs)
-  proof decisions_stand(old @stages, @stages)
+  proof decisions_stand(old @stages, @stages, @gates)
 }
 
 pub fn Schedule.cancel(edit self) {
@@ -243,7 +303,7 @@ pub fn Schedule.cancel(edit self) {
 
   @is_canceled = true
   for edit stage in @stages { stage.cancel() }
-  proof decisions_stand(old @stages, @stages)
+  proof decisions_stand(old @stages, @stages, @gates)
 }
 
 pub fn Schedule.state(self, id: JobId) -> State { @stages[id.stage].states[id.job] }
@@ -263,7 +323,7 @@ pub fn Schedule.inputs(self, id: JobId) -> List<(Text, Text)> {
 
 fn Schedule.value_of(self, operand: Operand, reader: JobId) -> Text {
   // Conditions and inputs only see other jobs through this function.
-  proved require reader.stage < @stages.size
+  proved require reader.stage < @stages.size and @gates[reader.stage].has_cleared(reader.job)
   proved require operand.is_known_after(@stages[reader.stage].template.prerequisites)
   proved require can_be_decided(@stages[reader.stage].template, reader.job, @stages)
 
@@ -271,6 +331,7 @@ fn Schedule.value_of(self, operand: Operand, reader: JobId) -> Text {
 
   template = @stages[reader.stage].template
   job = template.jobs[reader.job]
+  proof reports_truly(@gates[reader.stage], template, reader.job, @stages)
   match operand {
     :literal(text) => text
     :setting(axis) => job.values[axis]
@@ -332,7 +393,7 @@ fn Schedule.open(edit self, position: Size) {
   proved require position < @stages.size
   proved require can_be_opened(@stages[position].template, @stages)
   claim every id: JobId { @activity(id) == (old self).activity(id) }
-  claim @stages[position].is_open
+  claim @stages[position].is_open and changes_only(old @stages, @stages, position)
 
   template = @stages[position].template
   needs = template.prerequisites.filter(needed => template.needs_whole(needed))
@@ -342,25 +403,36 @@ fn Schedule.open(edit self, position: Size) {
   }
 
   @stages[position].open(history)
-  proof decisions_stand(old @stages, @stages)
+  proof decisions_stand(old @stages, @stages, @gates)
 }
 
 fn Schedule.decide(edit self, id: JobId) {
   proved require id.stage < @stages.size and @stages[id.stage].is_open
+  proved require @gates[id.stage].has_cleared(id.job)
   claim every each: JobId { @activity(each) == (old self).activity(each) }
+  claim changes_only(old @stages, @stages, id.stage) and identical(@gates, old @gates)
+  claim @state(id) is not :waiting
 
   stage = @stages[id.stage]
+  proof reports_truly(@gates[id.stage], stage.template, id.job, @stages)
   matches = @gates[id.stage].history(id.job)
   all_passed = stage.history.all_passed and matches.all_passed
   follows_failure = stage.history.has_failure or matches.has_failure
   should_run =
     is_when_met(stage.template.when, all_passed, follows_failure) and @meets_condition(id)
+  prove follows_failure == waits_for_failure(stage.template, id.job, @stages)
+  prove is_when_met(stage.template.when, all_passed, follows_failure)
+    == meets_when(stage.template, id.job, @stages, follows_failure)
+  prove should_run == is_due(stage.template, id.job, @stages, follows_failure)
   @stages[id.stage].decide(id.job, should_run, follows_failure)
-  proof decisions_stand(old @stages, @stages)
+  prove all_advance(old @stages, @stages)
+  proof decision_stays((old @stages)[id.stage].template, id.job, old @stages, @stages)
+  prove follows_the_rules(@stages[id.stage], id.job, @stages)
+  proof decisions_stand(old @stages, @stages, @gates)
 }
 
 fn Schedule.meets_condition(self, id: JobId) -> Bool {
-  proved require id.stage < @stages.size
+  proved require id.stage < @stages.size and @gates[id.stage].has_cleared(id.job)
   proved require can_be_decided(@stages[id.stage].template, id.job, @stages)
   claim result == @stages[id.stage].template.condition.is_true(
     answers(@stages[id.stage].template, id.job, @stages)

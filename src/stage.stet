@@ -57,6 +57,8 @@ pub type Stage {
   claim every job in @settled { job < @states.size and @states[job].is_settled }
   claim every job, state in @states { @settled.has(job) or not state.is_settled }
   claim every state in @states { @is_open or state is :waiting }
+  claim @is_open or not @history.has_failure
+  claim every job, state in @states { state is not :waiting or not @follows_failure[job] }
   claim not (@is_canceled and @template.is_cleanup)
   claim @is_halted == (@template.fail_fast and not @template.is_cleanup and @states.has(:failed))
   claim @next <= @states.size
@@ -100,6 +102,11 @@ pub spec fn only_advances(before: Stage, after: Stage) -> Bool {
     }
 }
 
+pub spec fn all_advance(before: [Stage], after: [Stage]) -> Bool {
+  after.size == before.size
+    and every position, stage in before { only_advances(stage, after[position]) }
+}
+
 pub spec fn is_unmoved(before: Stage, after: Stage) -> Bool {
   identical(after.template, before.template)
     and after.is_open == before.is_open
@@ -126,7 +133,7 @@ pub fn Stage.new(take template: Template) -> Stage {
   Stage {
     template,
     states: List.filled(count, State.waiting),
-    outputs: List.filled(count, Map<Text, Text>()),
+    outputs: List.filled_by(count, _ => Map<Text, Text>()),
     follows_failure: List.filled(count, false),
     unsettled: count,
   }
@@ -341,7 +348,19 @@ pub fn Stage.cancel(edit self) {
 
 // A job that's waiting goes on waiting, so that nothing after it can start early.
 fn cancel_unsettled(edit states: List<State>, edit settled: List<Size>, edit unsettled: Size) {
+  claim states.size == old states.size and unsettled == states.count(state => not state.is_settled)
+  claim every job, state in old states { states[job] == after_cancel(state) }
+  claim (old settled).is_prefix_of(settled)
+  claim every job: Size {
+    settled.has(job) == ((old settled).has(job) or (old states).get(job) == State.queued)
+  }
+
   for job, state in states {
+    invariant (old settled).is_prefix_of(settled)
+    invariant every each: Size {
+      settled.has(each) == ((old settled).has(each) or (each < job and states[each] is :queued))
+    }
+
     if state is :queued { settled.push(job) }
   }
 
