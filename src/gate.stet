@@ -88,11 +88,6 @@ pub fn Gate.update(edit self, stages: [Stage]) {
   claim @tracks(stages) and @is_current(stages) and @follows_on(old self)
 
   for position in 0..@watches.size {
-    invariant @tracks(stages) and @follows_on(old self)
-    invariant every done in 0..position {
-      @watches[done].seen >= stages[@watches[done].source].settled.size
-    }
-
     source = @watches[position].source
     @watches[position].update(stages[source], edit @to_check)
   }
@@ -104,8 +99,6 @@ fn Watch.update(edit self, source: Stage, edit to_check: List<Size>) {
   claim every job in old to_check { to_check.has(job) }
 
   while @seen < source.settled.size {
-    invariant @tracks(source) and @follows_on(old self, to_check)
-    invariant every job in old to_check { to_check.has(job) }
     decreases source.settled.size - @seen
 
     @see_next(source, edit to_check)

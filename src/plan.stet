@@ -43,9 +43,6 @@ pub fn Plan.new(take templates: List<Template>) -> Plan fails graph.Cycle {
   needs = Graph.from_edges(templates.size, edges) else panic("each prerequisite is in the plan")
   order = needs.reverse_toposort()
   spec ranks = range_list(0, templates.size).map(position => rank_in(order, position))
-  prove every position in 0..templates.size {
-    rank_in(order, position) < order.size and order[rank_in(order, position)] == position
-  }
 
   proof has_each_once(order)
   prove every edge in edges { rank_in(order, edge.1) < rank_in(order, edge.0) }
@@ -66,7 +63,6 @@ proof fn has_each_once(order: [u32]) {
 
   ranks = range_list(0, order.size).map(position => rank_in(order, position))
   pigeonhole_in_range(ranks, rank => rank, 0, order.size)
-  prove every rank in 0..order.size { ranks.has(rank) }
 }
 
 pub data Template {

@@ -194,7 +194,6 @@ fn Schedule.decide_ready_jobs(edit self) {
   // A job that's skipped settles at once, which can only make those of later stages ready.
   for rank in 0..@order.size {
     invariant all_advance(old @stages, @stages)
-    invariant every id: JobId { @activity(id) == (old self).activity(id) }
     invariant every position, stage in @stages {
       @ranks[position] >= rank or has_none_ready(stage, @stages)
     }
@@ -221,8 +220,6 @@ fn Schedule.decide_jobs_of(edit self, position: Size) {
   @update_gate(position)
   while not @gates[position].to_check.is_empty() {
     invariant all_advance(old @stages, @stages) and changes_only(old @stages, @stages, position)
-    invariant @stages[position].is_open and @gates[position].is_current(@stages)
-    invariant every id: JobId { @activity(id) == (old self).activity(id) }
     decreases @gates[position].to_check.size
 
     @check_next(position)
@@ -262,8 +259,6 @@ fn Schedule.first_queued(edit self, only_cleanup: Bool) -> JobId? {
   }
 
   for position in 0..@stages.size {
-    invariant every each, stage in @stages { is_unmoved((old @stages)[each], stage) }
-
     if only_cleanup and not @stages[position].template.is_cleanup { continue }
     spec before = @stages
     queued = @stages[position].first_queued()
@@ -425,9 +420,7 @@ fn Schedule.decide(edit self, id: JobId) {
     == meets_when(stage.template, id.job, @stages, follows_failure)
   prove should_run == is_due(stage.template, id.job, @stages, follows_failure)
   @stages[id.stage].decide(id.job, should_run, follows_failure)
-  prove all_advance(old @stages, @stages)
   proof decision_stays((old @stages)[id.stage].template, id.job, old @stages, @stages)
-  prove follows_the_rules(@stages[id.stage], id.job, @stages)
   proof decisions_stand(old @stages, @stages, @gates)
 }
 

@@ -356,11 +356,6 @@ fn cancel_unsettled(edit states: List<State>, edit settled: List<Size>, edit uns
   }
 
   for job, state in states {
-    invariant (old settled).is_prefix_of(settled)
-    invariant every each: Size {
-      settled.has(each) == ((old settled).has(each) or (each < job and states[each] is :queued))
-    }
-
     if state is :queued { settled.push(job) }
   }
 

@@ -103,8 +103,6 @@ proof fn misses_nothing(watch: Watch, template: Template, job: Int, source: Stag
   group = watch.matching.jobs.group_of[job]
   awaited = watch.matching.matches.members[group][watch.progress[group].settled]
   prove are_matched(template, job, source.template, awaited)
-  prove not source.settled.has(awaited)
-  prove not source.states[awaited].is_settled
 }
 
 proof fn sees_truly(watch: Watch, template: Template, job: Size, source: Stage) {
@@ -117,9 +115,6 @@ proof fn sees_truly(watch: Watch, template: Template, job: Size, source: Stage) 
   group = watch.matching.jobs.group_of[job]
   matches = watch.matching.matches.members[group]
   prove watch.progress[group].is_true_of(matches, source, watch.seen)
-  prove every other in 0..source.states.size {
-    are_matched(template, job, source.template, other) == matches.has(other)
-  }
 }
 
 // What a gate says of a job that's clear is what the rules say.

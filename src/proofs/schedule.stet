@@ -77,9 +77,6 @@ proof fn same_matches_give_same_lines(
 
   if count > 0 {
     same_matches_give_same_lines(template, job, name, one, other, count - 1)
-    unfold are_matched(template, job, one.template, count - 1)
-    prove identical(one.outputs[..count][..count - 1], one.outputs[..count - 1])
-    prove identical(other.outputs[..count][..count - 1], other.outputs[..count - 1])
   }
 }
 
@@ -108,8 +105,6 @@ proof fn reads_the_same(
       other[source],
       one[source].states.size,
     )
-    prove identical(one[source].outputs[..one[source].states.size], one[source].outputs)
-    prove identical(other[source].outputs[..one[source].states.size], other[source].outputs)
   }
 }
 
@@ -130,10 +125,6 @@ proof fn decides_alike(template: Template, job: Int, one: [Stage], other: [Stage
     same_matches_go_alike(template, job, one[needed], other[needed])
   }
 
-  prove every needed in template.prerequisites {
-    result_for(template, job, needed, one) == result_for(template, job, needed, other)
-  }
-
   prove every each in template.condition.comparisons {
     operand_value(each.left, template, job, one) == operand_value(each.left, template, job, other)
       and operand_value(each.right, template, job, one)
@@ -142,8 +133,6 @@ proof fn decides_alike(template: Template, job: Int, one: [Stage], other: [Stage
     reads_the_same(each.left, template, job, one, other)   // It only reads what the job waits for.
     reads_the_same(each.right, template, job, one, other)  // Both sides, for the same reason.
   }
-
-  prove answers(template, job, one) == answers(template, job, other)
 }
 
 // Once all that a job waits for has settled, nothing that happens can change whether it's due.
@@ -151,8 +140,6 @@ proof fn decision_stays(template: Template, job: Int, before: [Stage], after: [S
   require all_advance(before, after), can_be_decided(template, job, before)
   claim is_decided_alike(template, job, before, after)
 
-  settled_stages_stay(before, after)
-  prove looks_the_same(template, job, before, after)
   decides_alike(template, job, before, after)
 }
 
@@ -164,8 +151,6 @@ proof fn still_follows_the_rules(before: [Stage], after: [Stage], position: Int,
     follows_the_rules(before[position], job, before)
   claim follows_the_rules(after[position], job, after)
 
-  unfold follows_the_rules(before[position], job, before)
-  unfold follows_the_rules(after[position], job, after)
   decision_stays(before[position].template, job, before, after)
 }
 
@@ -271,10 +256,6 @@ proof fn no_failure_is_invented(schedule: Schedule, position: Int) {
     not holds_failure(schedule.stages[needed])
   } by {
     no_failure_is_invented(schedule, needed)
-  }
-
-  prove every job, follows in stage.follows_failure { not follows } by {
-    unfold follows_the_rules(stage, job, schedule.stages)
   }
 }
 
