@@ -298,6 +298,13 @@ pub fn Schedule.cancel(edit self) {
 
   @is_canceled = true
   for edit stage in @stages { stage.cancel() }
+
+  // Said before the lemma adds its facts, this is far quicker to prove.
+  prove every position, stage in @stages {
+    stage.is_canceled == (not stage.template.is_cleanup)
+      and stage.is_open == (old @stages)[position].is_open
+  }
+
   proof decisions_stand(old @stages, @stages, @gates)
 }
 

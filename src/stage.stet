@@ -337,7 +337,11 @@ table final_state(ending: Ending, state: State, is_tolerated: Bool) -> State {
 
 // Cancels these jobs because the whole run is canceled.
 pub fn Stage.cancel(edit self) {
+  claim @is_canceled == (not @template.is_cleanup) and @is_open == old @is_open
   claim every job, state in old @states { @states[job].activity == state.activity }
+
+  // A job that's waiting goes on waiting, so that nothing after it can start early.
+  claim every job, state in old @states { (@states[job] is :waiting) == (state is :waiting) }
 
   if @template.is_cleanup { return }
   @is_canceled = true
@@ -346,7 +350,6 @@ pub fn Stage.cancel(edit self) {
   }
 }
 
-// A job that's waiting goes on waiting, so that nothing after it can start early.
 fn cancel_unsettled(edit states: List<State>, edit settled: List<Size>, edit unsettled: Size) {
   claim states.size == old states.size and unsettled == states.count(state => not state.is_settled)
   claim every job, state in old states { states[job] == after_cancel(state) }
