@@ -109,15 +109,20 @@ These are proved for any pipeline and any order of events.
 - No pipeline is accepted that has a cycle, or in which a cleanup job, or a job whose `when` is `failure`, has
   no prerequisites. That the others are accepted is only tested.
 
-**Which of them run** (src/schedule.stet, src/rules.stet, src/guarantees.stet)
+**Which of them run** (src/schedule.stet, src/gate.stet, src/matching.stet, src/rules.stet, src/guarantees.stet)
 
-- No job is started twice, or before all of its prerequisites have settled. When the schedule offers no
-  job, none is ready, unless it was asked only for a cleanup job, and then none of those is.
+- No job is started twice. None is started, skipped or canceled, or has its condition asked, until every job
+  that it waits for, directly or through others, has settled. When the schedule offers no job, none is ready,
+  unless it was asked only for a cleanup job, and then none of those is.
+- A job's matches are exactly the jobs that agree with it on the settings that both have. Reading
+  `needs_matching`, refusing its mistakes, and the order among jobs that can start, are only tested.
 - A job that finds too many files open only fails for that if no other job is running.
-- A job is *due* if its `when` and its `if` hold, as the tables above define them. One that's due is never
-  skipped, and one that isn't never runs. A failure counts however far back it was.
-- A condition or an input only reads a template whose jobs have all settled, and gets the value that the
-  table above gives. A settled job's outcome and outputs never change. Parsing a condition or an input,
+- A job is *due* if its `when` and its `if` hold, as they're defined above. One that's due is never
+  skipped, and one that isn't never runs. A failure counts however far back it was, for the jobs that wait for it.
+- Unless the run is canceled, whether a job is skipped, and what its inputs are, depend on no job but those
+  that it waits for, directly or through others.
+- A condition or an input only reads jobs that have settled, and gets the value that's defined above.
+  A settled job's outcome and outputs never change. Parsing a condition or an input,
   and turning a job's `::output` lines into its outputs, are only tested.
 - By the end of a run, each cleanup job that's due has passed or failed, even after a cancel. A command
   that the system couldn't start counts as failed.
@@ -125,10 +130,10 @@ These are proved for any pipeline and any order of events.
 **Failing and canceling** (src/stage.stet, src/guarantees.stet)
 
 - A tolerated job never counts as failed, and its end leaves its siblings as they were. Its failure counts
-  as passed for the templates that follow, but its outputs reach no input or condition of an ordinary job
-  whose `when` is `success`.
-- Under `fail_fast`, any other failure cancels the siblings that haven't started, and marks the running
-  ones to be stopped. That their commands then do stop is only tested.
+  as passed for the templates that need the whole of its own, and as skipped where it's a match. Its outputs
+  reach no input or condition of an ordinary job whose `when` is `success`.
+- Under `fail_fast`, any other failure cancels the siblings that are ready to start, and marks the running
+  ones to be stopped. That their commands then do stop is only tested. One that's still waiting never starts.
 - A job is only canceled in that way, or with the whole run. A cleanup job never is, and no other job is
   started after the run is canceled. That a signal cancels the run is only tested.
 
@@ -151,8 +156,8 @@ mentioned, no two settings have the same name, and each job has a value for each
 
 The rest is only tested: reading the file, starting the real commands with their variables, timeouts, the
 log and its limits, the grid, the exit codes, and that nothing panics. src/model.tests writes generated
-pipelines with settings, conditions, inputs and outputs as files, and compares each step of the schedule
+pipelines with settings, matches, conditions, inputs and outputs as files, and compares each step of the schedule
 with a separate model. Other tests send a signal at each half second of a run, simulate children that crash
 or hang, and run the built program under a stream of Ctrl-Cs, short of open files, with jobs that print
-through `tee` or leave a helper running, with its log unread and overflowing, on 2,000 real jobs and on
-100,000 combinations.
+through `tee` or leave a helper running, with its log unread and overflowing, on 2,000 real jobs, on
+100,000 combinations and on two matched templates of 20,000 jobs, most of them skipped.
