@@ -1,6 +1,5 @@
 // A slow model of the README's rules, which shares no logic with the program. Each generated
 // pipeline is written as a file, so the comparison covers reading it too.
-import arrays
 import json
 import ./pipeline_file
 import ./plan { Plan, Template, When }
@@ -525,24 +524,20 @@ test "agrees with the model along a chain of matches" (
   endings: [(u8, Ending, Bool); 20],
   cancel_at: u8?,
 ) {
-  chain = List.filled_by(shapes.size, position => {
-    shape = shapes[position]
-    Shape {
-      ..shape,
-      axes: if shape.axes is :os_cpu | :cpu_os { shape.axes } else { :os },
-      cells: arrays.map(shape.cells, cell => Cell {
-        ..cell,
-        role: if cell.role is :tolerated { :tolerated } else { :ordinary },
-      }),
-      links: arrays.map([0, 1, 2, 3], source => if source == position - 1 {
-        Link.is_read
-      } else {
-        :unrelated
-      }),
-      is_listed: arrays.map([0, 1, 2, 3], source => source == position - 1),
-      condition: none,
+  set_time_limit(120s)
+  var chain = shapes
+  for position, edit shape in chain {
+    if shape.axes is not :os_cpu | :cpu_os { shape.axes = :os }
+    shape.condition = none
+    for edit cell in shape.cells {
+      if cell.role is :excluded { cell.role = :ordinary }
     }
-  })
+
+    for source in 0..shape.links.size {
+      shape.is_listed[source] = source == position - 1
+      shape.links[source] = if shape.is_listed[source] { :is_read } else { :unrelated }
+    }
+  }
 
   compare(Model.new(chain, is_reversed), endings, cancel_at)
 }
