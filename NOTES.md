@@ -1,7 +1,8 @@
 # Notes
 
 ## Open questions about the spec
-None.
+- Does a template that only `tolerate` mentions count for `when`? It does here: it's a prerequisite, as if `if`
+  had mentioned it. So by default the job is skipped unless that template passed.
 
 ## Rules that must always hold
 1. Each combination that survives the exclusions becomes exactly one job, and nothing else becomes one.
@@ -10,8 +11,8 @@ None.
    directly or through others, has settled. It waits for its matches in each template of its `needs_matching`,
    and for the whole of each other prerequisite.
 3. A tolerated failure never cancels its siblings or fails the run. Siblings are one template's jobs.
-4. A condition is evaluated only after every job that it mentions has settled. In a template of its
-   `needs_matching`, it mentions only the job's matches.
+4. A condition, in `if` or in `tolerate`, is evaluated only after every job that it mentions has settled. In a
+   template of its `needs_matching`, it mentions only the job's matches.
 5. Canceling a run starts no more ordinary jobs, and never stops or drops a cleanup job. Nor does a second Ctrl-C.
 6. The run passes only if it wasn't canceled, and every job passed, was skipped or was tolerated.
 7. A job is only skipped if its `when` or its `if` rules it out, and then it never runs.
@@ -24,9 +25,12 @@ None.
     timed out or canceled.
 12. Whether or not anyone is reading the log, a signal stops the ordinary jobs, and the cleanup jobs then start.
 13. An input over the system's limit fails its job unrun, even a cleanup job.
-14. Unless the run is canceled, whether a job is skipped, and what it reads, depend on no job but those that it
-    waits for, directly or through others.
+14. Unless the run is canceled, whether a job is skipped, what it reads, and whether its failure is tolerated,
+    depend on no job but those that it waits for, directly or through others.
 15. A pipeline without `needs_matching` is untouched by the rules for matches.
+16. If `tolerate` is a condition, a job that fails is tolerated exactly when that's true for it, on the values
+    that it would get in an `if`. The answer makes no difference to whether it runs, or to a job that passes.
+17. A pipeline with no condition in `tolerate` is untouched by the rules for one.
 
 ## Other rules that a user would notice
 - A template with jobs can't list one with none in `needs_matching`, since its jobs would have no match.
@@ -69,4 +73,4 @@ None.
 - All combinations are held in memory, before the exclusions. A million take about 700 MB.
 - Each job that reads an output looks through all the jobs that could have set it. In an `if`, 10,000 jobs
   that read 10,000 take under a second, but 100,000 that read 100,000 take a minute, while signals and
-  timeouts wait.
+  timeouts wait. In `tolerate`, a job that passes doesn't look.
