@@ -106,6 +106,11 @@ pub spec fn meets_when(
   }
 }
 
+// Whether the job at this position in the template may fail, once it can be decided.
+pub spec fn may_fail(template: Template, position: Int) -> Bool {
+  template.jobs.get(position) is some(job) and job.is_tolerated
+}
+
 // For each comparison in the template's condition, whether its sides are the same to this job.
 pub spec fn answers(template: Template, position: Int, stages: [Stage]) -> [Bool] {
   template.condition.comparisons.map(

@@ -8,8 +8,8 @@ import ./operand { Operand }
 import ./plan { Job, Plan, Template, When, agree, is_by_rank, ranks_above }
 import ./rules {
   answers, can_be_decided, has_settled, holds_failure, is_due, matches_have_settled,
-  matches_hold_failure, meets_when, operand_value, result_for, result_of_matches, has_match,
-  waits_for_failure,
+  matches_hold_failure, may_fail, meets_when, operand_value, result_for, result_of_matches,
+  has_match, waits_for_failure,
 }
 import ./stage {
   Activity, Ending, History, Stage, State, all_advance, is_unmoved, only_advances, output_lines,
@@ -38,6 +38,7 @@ pub type Schedule {
 
   claim are_opened_by_the_rules(@stages)
   claim are_decided_by_the_rules(@stages)
+  claim are_tolerated_by_the_rules(@stages)
   claim are_gates_of(@gates, @stages)
   claim every stage in @stages {
     stage.is_canceled == (@is_canceled and not stage.template.is_cleanup)
@@ -88,6 +89,15 @@ spec fn follows_the_rules(stage: Stage, job: Int, stages: [Stage]) -> Bool {
     } else {
       state is :skipped or (state is :canceled and stage.is_canceled)
     }
+}
+
+// A job that may fail never counts as failed, and no other job is excused.
+spec fn are_tolerated_by_the_rules(stages: [Stage]) -> Bool {
+  every stage in stages {
+    every job, state in stage.states {
+      if state is :failed | :tolerated { (state is :tolerated) == may_fail(stage.template, job) }
+    }
+  }
 }
 
 // The gates have cleared each job that's been decided, and have lost sight of none that's waiting.
@@ -288,8 +298,15 @@ pub fn Schedule.finish(
     position == id.stage or identical(@stages[position], before)
   }
 
-  @stages[id.stage].finish(id.job, ending, outputs)
+  is_tolerated = ending is not :succeeded and @tolerates(id)
+  @stages[id.stage].finish(id.job, ending, is_tolerated, outputs)
   proof decisions_stand(old @stages, @stages, @gates)
+}
+
+fn Schedule.tolerates(self, id: JobId) -> Bool {
+  claim result == may_fail(@stages[id.stage].template, id.job)
+
+  @stages[id.stage].template.jobs[id.job].is_tolerated
 }
 
 pub fn Schedule.cancel(edit self) {
@@ -375,9 +392,7 @@ pub fn Schedule.verdict(self) -> Verdict {
 
   // Only a job that isn't tolerated can fail the run.
   claim (result is :failed) == any stage in @stages {
-    any job, state in stage.states {
-      state is :failed and not stage.template.jobs[job].is_tolerated
-    }
+    any job, state in stage.states { state is :failed and not may_fail(stage.template, job) }
   }
 
   if @stages.any(stage => stage.has_failure()) { return :failed }

@@ -64,11 +64,6 @@ pub type Stage {
   claim @next <= @states.size
   claim every job in 0..@next { @states[job] is not :queued }
 
-  // A tolerated job never counts as failed, and no other job is excused.
-  claim every job, state in @states {
-    if @template.jobs[job].is_tolerated { state is not :failed } else { state is not :tolerated }
-  }
-
   // A job is only canceled with the whole run or by a sibling that counts as failed, and a cleanup
   // job never is.
   claim every state in @states {
@@ -287,20 +282,27 @@ pub fn Stage.start(edit self, job: Size) {
   @states[job] = :running
 }
 
-pub fn Stage.finish(edit self, job: Size, ending: Ending, take outputs: Map<Text, Text>) {
+pub fn Stage.finish(
+  edit self,
+  job: Size,
+  ending: Ending,
+  is_tolerated: Bool,
+  take outputs: Map<Text, Text>,
+) {
   require job < @states.size and @states[job] is :running | :stopping
   claim @states[job].is_settled and (@states[job] is :passed) == (ending is :succeeded)
   claim if ending is :failed { @states[job] is :failed | :tolerated }
+  claim if is_tolerated { @states[job] is not :failed } else { @states[job] is not :tolerated }
   claim identical(@outputs, (old @outputs).with_item_at(job, outputs))
 
   // However a tolerated job ends, its siblings are left as they were.
-  claim if @template.jobs[job].is_tolerated {
+  claim if is_tolerated {
     every sibling, state in old @states { sibling == job or @states[sibling] == state }
   }
 
   claim siblings_follow(old self, self, job)
 
-  state = final_state(ending, @states[job], @template.jobs[job].is_tolerated)
+  state = final_state(ending, @states[job], is_tolerated)
   @states[job] = state
   @outputs[job] = outputs
   @settled.push(job)
