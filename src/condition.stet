@@ -1,4 +1,4 @@
-// A template's `if`, such as `matrix.os != 'mac' and not (build.outputs.changed == 'no')`.
+// A template's `if` or `tolerate`, such as `matrix.os != 'mac' and not (build.outputs.file == '')`.
 import scan { Scanner }
 import ./operand { Operand, Scope, word_letters }
 import ./stage
@@ -18,6 +18,16 @@ pub type Condition { pub readonly comparisons: List<Comparison>, formula: Formul
 
 // The condition of a template that has no `if`.
 pub fn Condition.always() -> Condition { Condition { comparisons: [], formula: :all([]) } }
+
+// The condition of a template whose `tolerate` isn't one.
+pub fn Condition.always_false() -> Condition { Condition { comparisons: [], formula: :any([]) } }
+
+// Whether this condition can be asked once these templates have settled.
+pub fn Condition.is_known_after(self, templates: [Size]) -> Bool {
+  @comparisons.all(
+    each => each.left.is_known_after(templates) and each.right.is_known_after(templates)
+  )
+}
 
 pub fn Condition.operands(self) -> List<Operand> {
   @comparisons.map(comparison => comparison.left) + @comparisons.map(comparison => comparison.right)

@@ -177,7 +177,9 @@ pub proof fn other_jobs_make_no_difference(
 pub proof fn tolerated_failures_are_harmless(schedule: Schedule, position: Size) {
   require not schedule.is_canceled, position < schedule.stages.size
   require every each in schedule.stages {
-    every job, state in each.states { state is not :failed or may_fail(each.template, job) }
+    every job, state in each.states {
+      state is not :failed or may_fail(each.template, job, schedule.stages)
+    }
   }
 
   spec stage = schedule.stages[position]

@@ -788,3 +788,167 @@ test "after a signal, each platform is cleaned up as soon as its own build has s
     expect states_in(process.stdout()) == "canceled canceled canceled canceled passed passed"
   })
 }
+
+test "the newest Python may fail on a nightly build, but no other may, and none on a stable one" {
+  (channel, broken, exit_code, states, counts) = each(
+    (
+      "nightly",
+      "3.14",
+      0,
+      "passed tolerated passed passed skipped",
+      "3 passed, 1 tolerated, 1 skipped",
+    ),
+    (
+      "stable",
+      "3.14",
+      1,
+      "passed FAILED canceled skipped passed",
+      "2 passed, 1 failed, 1 skipped, 1 canceled",
+    ),
+    ("nightly", "3.13", 1, "passed passed FAILED skipped passed", "3 passed, 1 failed, 1 skipped"),
+  )
+  templates = [
+    `"version": {"run": "version"}`,
+    `"test": {"matrix": {"py": ["3.14", "3.13"]}, "needs": ["version"], "run": "test", `
+      + `"tolerate": "matrix.py == '3.14' and version.outputs.channel != 'stable'"}`,
+    `"publish": {"needs": ["test"], "run": "pass"}`,
+    `"alert": {"needs": ["test"], "when": "failure", "run": "pass"}`,
+  ]
+
+  with_pipeline(templates.join(", "), () => {
+    script("version", Script { steps: [:stdout("::output channel={channel}\n")] })
+    plays("test", [(1, u8(broken == "3.14")), (2, u8(broken == "3.13"))])
+    result = run_command("--jobs {each(1, 2)} p.json")
+    expect result.exit_code == exit_code and states_in(result.stdout) == states
+    (word, verdict) = if exit_code == 0 { ("tolerated", "passed") } else { ("FAILED", "failed") }
+    expect result.stdout.ends_with(
+      "\n\n{word} test (py={broken}): exit code 1\nVerdict: {verdict} ({counts})\n"
+    )
+  })
+}
+
+test "a condition in tolerate reads the job's matches, and a job that it excuses counts as skipped" {
+  platforms = ["linux", "bsd", "win"]
+  fields =
+    `, "needs_matching": ["probe"], "fail_fast": false, "tolerate": "probe.outputs.tier != '1'"`
+  templates = [
+    per_platform("probe", platforms),
+    per_platform("build", platforms, fields),
+    per_platform("alert", platforms, `, "needs_matching": ["build"], "when": "failure"`),
+    per_platform("package", platforms, `, "needs_matching": ["build"]`),
+  ]
+
+  with_pipeline(templates.join(", "), () => {
+    // With enough slots, bsd's build fails while the probe of win is still running.
+    for (tier, time) in [(1, 1s), (2, 2s), (1, 1m)] {
+      probes = Script { steps: [:stdout("::output tier={tier}\n"), :sleep(time)] }
+      Exec.register_once("sh", probes, ["probe"])
+    }
+
+    plays("build", [(1, 0), (1, 1), (1, 1)])
+    plays("alert", [])
+    plays("package", [])
+    result = run_command("--jobs {each(1, 4)} p.json")
+    expect result.exit_code == 1
+    expect states_in(result.stdout)
+      == "passed passed passed passed tolerated FAILED skipped skipped passed passed skipped skipped"
+  })
+}
+
+test "a condition excuses a job however it fails, and then only a cleanup job gets its output" {
+  sets_file = "::output file=docs.zip\n"
+  (failure, problem, file) = each(
+    (Script { steps: [:stdout(sets_file), :sleep(8s)] }, "took too long", "docs.zip"),
+    (
+      Script { steps: [:stdout(sets_file), :stdout("::output typo\n")] },
+      "expected ::output NAME=VALUE",
+      "docs.zip",
+    ),
+    (Script { runnable: false }, "sh can't be run", ""),
+  )
+  reads = `"needs": ["docs"], "inputs": {"FILE": "docs.outputs.file"}, "run": "pass"}`
+  templates = [
+    `"version": {"run": "pass"}`,
+    `"docs": {"needs": ["version"], "tolerate": "version.outputs.strict == ''", `
+      + `"timeout_seconds": 1, "run": "docs"}`,
+    `"publish": {` + reads,
+    `"tidy": {"cleanup": true, ` + reads,
+  ]
+
+  with_pipeline(templates.join(", "), () => {
+    script("docs", failure)
+    result = run_command("--jobs 1 p.json")
+    expect result.exit_code == 0 and states_in(result.stdout) == "passed tolerated passed passed"
+    expect result.stdout.contains("tolerated docs: {problem}\n")
+    expect variables().last_items(2) == ["FILE=", "FILE={file}"]
+  })
+}
+
+test "a cleanup job may fail where there was nothing to undo" {
+  fields =
+    `, "needs_matching": ["deploy"], "cleanup": true, "tolerate": "deploy.result == 'skipped'"`
+  templates = [
+    per_platform("deploy", ["linux", "win"], `, "if": "matrix.os == 'win'"`),
+    per_platform("undo", ["linux", "win"], fields),
+  ]
+
+  with_pipeline(templates.join(", "), () => {
+    plays("deploy", [])
+    plays("undo", [(1, 4), (1, 4)])
+    result = run_command("--jobs 1 p.json")
+    expect result.exit_code == 1 and states_in(result.stdout) == "skipped passed tolerated FAILED"
+  })
+}
+
+test "after a signal, a cleanup job's condition is still asked, and a stopped job isn't excused" {
+  templates = [
+    `"deploy": {"run": "slow", "tolerate": "'a' == 'a'"}`,
+    `"undo": {"run": "fail", "cleanup": true, "tolerate": "deploy.result == 'canceled'"}`,
+  ]
+
+  with_pipeline(templates.join(", "), () => {
+    process = start_command("p.json")
+    wait(1s)
+    process.signal(:int)
+    expect process.wait_for_exit(1m) == 130
+    expect process.stdout().ends_with("Verdict: canceled (1 tolerated, 1 canceled)\n")
+  })
+}
+
+test "a template that only tolerate mentions is a prerequisite, whatever the answer" {
+  (code, states) = each((u8(0), "passed passed"), (1, "skipped FAILED"))
+  tolerate = "version.outputs.channel {each("==", "!=")} 'stable'"
+  templates = [
+    `"test": {"run": "pass", "tolerate": "` + tolerate + `"}`,
+    `"version": {"run": "version"}`,
+  ]
+
+  with_pipeline(templates.join(", "), () => {
+    plays("version", [(10, code)])
+    result = run_command("--jobs 4 p.json")
+    expect states_in(result.stdout) == states and starts_in(result.stderr)[0] == "version"
+  })
+}
+
+test "a mistake in tolerate's condition is refused before anything runs" {
+  (condition, message) = each(
+    ("matrix.py == '3.15'", "at column 1: matrix.py is never '3.15'"),
+    (
+      "version.result == 'passed'",
+      `a result here could only be 'passed', so set "when" to failure or always`,
+    ),
+  )
+  templates = [
+    `"version": {"run": "pass"}`,
+    `"test": {"matrix": {"py": ["3.13", "3.14"]}, "needs": ["version"], "run": "pass", `
+      + `"tolerate": "`
+      + condition
+      + `"}`,
+  ]
+
+  with_pipeline(templates.join(", "), () => {
+    expect run_command("{each("--jobs 1", "--list")} p.json")
+      == CommandResult { exit_code: 2, stderr: "matrix: templates.test.tolerate: {message}\n" }
+    expect Exec.calls.is_empty()
+  })
+}

@@ -137,11 +137,12 @@ fn read_template(name: Str, node: Node, positions: Positions) -> Template {
   scope = Scope { templates: positions, axes }
   when = read_when(node.at("when")) else if is_cleanup { When.always } else { When.success }
   condition = read_condition(node.at("if"), when, scope)
+  tolerate_if = read_tolerate_if(node.at("tolerate"), when, scope)
   inputs = read_inputs(node.at("inputs"), scope)
   needed = optional_items(node.at("needs")).map(item => read_need(item, positions))
   listed = read_listed(node.at("needs_matching"), needed, positions)
-  mentioned =
-    (condition.operands() + inputs.map(input => input.value)).filter_map(each => each.mentioned())
+  operands = condition.operands() + tolerate_if.operands() + inputs.map(input => input.value)
+  mentioned = operands.filter_map(each => each.mentioned())
 
   jobs = plan.jobs_of(matrix, tolerated)
   template = Template {
@@ -154,6 +155,7 @@ fn read_template(name: Str, node: Node, positions: Positions) -> Template {
     inputs,
     when,
     condition,
+    tolerate_if,
     fail_fast,
     is_cleanup,
     timeout: node.at("timeout_seconds").opt_int(min: 1).map(n => Duration.from_seconds(n))
@@ -191,6 +193,14 @@ fn read_condition(node: Node, when: When, scope: Scope) -> Condition {
   }
 
   parsed
+}
+
+fn read_tolerate_if(node: Node, when: When, scope: Scope) -> Condition {
+  if node.value() is :text(_) {
+    read_condition(node, when, scope)
+  } else {
+    Condition.always_false()
+  }
 }
 
 fn read_inputs(node: Node, scope: Scope) -> List<Input> {
@@ -243,9 +253,10 @@ fn read_when(node: Node) -> When? {
 fn read_tolerated(node: Node, axes: [Axis]) -> List<Pattern> {
   match node.value() {
     :missing | :null | :bool(false) => []
+    :text(_) => []  // It's a condition, which can't be answered yet.
     :bool(true) => [Pattern { choices: [] }]
     :list(items) => items.map(item => read_pattern(item, axes))
-    :text(_) | :number(_) | :object(_) | :raw => fail mistake(node, "must be a Boolean or a list")
+    :number(_) | :object(_) | :raw => fail mistake(node, "must be a Boolean, a list or a condition")
   }
 }
 

@@ -112,9 +112,11 @@ test "prerequisites that could never settle are refused" {
 test "all of a template's jobs can be tolerated, or just some" {
   (value, expected) = each(("true", "a b"), ("false", ""), (`[{"os": "b"}]`, "b"))
   template = template_with(`"matrix": {"os": ["a", "b"]}, "tolerate": ` + value)
-  expect template.jobs.filter(job => job.is_tolerated).map(job => job.values[0]).join(" ")
+  expect template.jobs.filter(job => job.is_always_tolerated).map(job => job.values[0]).join(" ")
     == expected
-  expect field_refusal(`"tolerate": "yes"`) == "tolerate: must be a Boolean or a list"
+  expect field_refusal(`"tolerate": ` + each("1", "\{}"))
+    == "tolerate: must be a Boolean, a list or a condition"
+  expect field_refusal(`"tolerate": "yes"`).starts_with("tolerate: at column 1: expected 'text'")
 }
 
 test "a job is tolerated if it has all the settings of any one pattern, even an included job" {
@@ -122,7 +124,7 @@ test "a job is tolerated if it has all the settings of any one pattern, even an 
     `"matrix": {"os": ["a", "b"], "v": [1, 2]}, "include": [{"os": "c", "v": 2}], `
       + `"tolerate": [{"v": 2, "os": "a"}, {"os": "c"}]`
   )
-  expect template.jobs.filter(job => job.is_tolerated).map(job => job.values.join(""))
+  expect template.jobs.filter(job => job.is_always_tolerated).map(job => job.values.join(""))
     == ["a2", "c2"]
 }
 
@@ -148,6 +150,8 @@ test "a template is refused exactly when it has to follow another, and names non
     (`"include": [], "needs_matching": ["a"]`, true),
     (`"needs": [], "if": "a.outputs.v == ''"`, true),
     (`"inputs": {"V": "a.result"}`, true),
+    (`"tolerate": "'a' == 'a'"`, false),
+    (`"tolerate": "a.outputs.v == ''"`, true),
   )
 
   fields = "\"cleanup\": {is_cleanup}, \"when\": {when}, {link}"
@@ -180,6 +184,34 @@ test "a mistake in a condition is refused" {
   expect field_refusal(`"if": "t.outputs.a == ''"`) == "templates.t: waits for itself: t -> t"
   expect field_refusal(`"if": "t.result == 'failed'"`)
     == `if: a result here could only be 'passed', so set "when" to failure or always`
+}
+
+test "a condition in tolerate is refused exactly as it would be in if" {
+  text = json.quote(
+    each(
+      "",
+      "true",
+      "'a' = 'b'",
+      "'a' == 'a",
+      "matrix.os == 'x'",
+      "matrix.os == 'w'",
+      "matrix.cpu == 'x'",
+      "c.outputs.v == ''",
+      "t.outputs.v == ''",
+      "a.outputs.v == ''",
+      "a.result == 'failed'",
+      "a.result == 'tolerated'",
+    )
+  )
+  fields = each(`"matrix": {"os": ["x"]}, `, `"include": [], `) + each(
+    "",
+    `"when": "always", `,
+    `"when": "failure", `,
+    `"cleanup": true, `,
+    `"cleanup": true, "when": "success", `,
+  )
+  expect refusal(after_builds(fields + `"tolerate": ` + text))
+    == refusal(after_builds(fields + `"if": ` + text)).replace("t.if: ", "t.tolerate: ")
 }
 
 // Template t has these fields. It comes after a, which runs on x and y, b, which runs on y and z,

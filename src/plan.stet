@@ -79,6 +79,8 @@ pub data Template {
   when: When = :success,
   // Asked for each job, once `when` is met.
   condition: Condition = Condition.always(),
+  // Asked for each job that fails. If it holds, the failure is tolerated.
+  tolerate_if: Condition = Condition.always_false(),
   inputs: List<Input> = [],
   // Whether a job that fails cancels its siblings.
   fail_fast: Bool = true,
@@ -88,9 +90,8 @@ pub data Template {
   timeout: Duration = forever,
 }
   // The prerequisites include every template that's mentioned.
-  where condition.comparisons.all(
-    each => each.left.is_known_after(prerequisites) and each.right.is_known_after(prerequisites)
-  )
+  where condition.is_known_after(prerequisites)
+    and tolerate_if.is_known_after(prerequisites)
     and inputs.all(input => input.value.is_known_after(prerequisites))
     // A template with no jobs waits for the whole of each prerequisite.
     and matched.all(source => prerequisites.has(source))
@@ -108,24 +109,26 @@ pub data Input { variable: Text, value: Operand }
 // What has to have become of a template's prerequisites for its jobs to run.
 pub type When = success | failure | always
 
-pub data Job { values: Combination = [], is_tolerated: Bool = false }
+pub data Job { values: Combination = [], is_always_tolerated: Bool = false }
 
 pub fn jobs_of(matrix: Matrix, tolerated: [Pattern]) -> List<Job> {
   claim are_jobs_of(result, matrix, tolerated)
 
-  matrix.expand()
-    .map(values => Job { values, is_tolerated: tolerated.any(pattern => pattern.matches(values)) })
+  matrix.expand().map(values => Job {
+    values,
+    is_always_tolerated: tolerated.any(pattern => pattern.matches(values)),
+  })
 }
 
-// Each combination that survives is exactly one job, and nothing else is one. A job is tolerated
-// exactly when one of the patterns matches it.
+// Each combination that survives is exactly one job, and nothing else is one. A job is always
+// tolerated exactly when one of the patterns matches it.
 pub spec fn are_jobs_of(jobs: [Job], matrix: Matrix, tolerated: [Pattern]) -> Bool {
   jobs.all_distinct(job => job.values)
     and every combination: Combination {
       survives(matrix, combination) == any job in jobs { job.values == combination }
     }
     and every job in jobs {
-      job.is_tolerated == any pattern in tolerated { is_match(pattern, job.values) }
+      job.is_always_tolerated == any pattern in tolerated { is_match(pattern, job.values) }
     }
 }
 

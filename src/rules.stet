@@ -1,5 +1,6 @@
 // The README's rules, as terms for the schedule's claims. None of this is built, and it's kept
 // apart from the code that it judges, so that one slip can't change both.
+import ./condition { Condition }
 import ./matching { are_matched }
 import ./operand { Operand }
 import ./plan { Template }
@@ -88,7 +89,7 @@ pub spec fn is_due(
 ) -> Bool {
   opaque
   meets_when(template, position, stages, follows_failure)
-    and template.condition.is_true(answers(template, position, stages))
+    and template.condition.is_true(answers(template.condition, template, position, stages))
 }
 
 pub spec fn meets_when(
@@ -107,13 +108,21 @@ pub spec fn meets_when(
 }
 
 // Whether the job at this position in the template may fail, once it can be decided.
-pub spec fn may_fail(template: Template, position: Int) -> Bool {
-  template.jobs.get(position) is some(job) and job.is_tolerated
+pub spec fn may_fail(template: Template, position: Int, stages: [Stage]) -> Bool {
+  opaque
+  (template.jobs.get(position) is some(job) and job.is_always_tolerated)
+    or template.tolerate_if.is_true(answers(template.tolerate_if, template, position, stages))
 }
 
-// For each comparison in the template's condition, whether its sides are the same to this job.
-pub spec fn answers(template: Template, position: Int, stages: [Stage]) -> [Bool] {
-  template.condition.comparisons.map(
+// For each comparison in one of the template's conditions, whether its sides are the same to this
+// job.
+pub spec fn answers(
+  condition: Condition,
+  template: Template,
+  position: Int,
+  stages: [Stage],
+) -> [Bool] {
+  condition.comparisons.map(
     each => operand_value(each.left, template, position, stages)
       == operand_value(each.right, template, position, stages)
   )

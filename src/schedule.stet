@@ -95,7 +95,9 @@ spec fn follows_the_rules(stage: Stage, job: Int, stages: [Stage]) -> Bool {
 spec fn are_tolerated_by_the_rules(stages: [Stage]) -> Bool {
   every stage in stages {
     every job, state in stage.states {
-      if state is :failed | :tolerated { (state is :tolerated) == may_fail(stage.template, job) }
+      if state is :failed | :tolerated {
+        (state is :tolerated) == may_fail(stage.template, job, stages)
+      }
     }
   }
 }
@@ -298,15 +300,19 @@ pub fn Schedule.finish(
     position == id.stage or identical(@stages[position], before)
   }
 
+  // A job that passes isn't asked, since reading an output can take a while.
   is_tolerated = ending is not :succeeded and @tolerates(id)
   @stages[id.stage].finish(id.job, ending, is_tolerated, outputs)
   proof decisions_stand(old @stages, @stages, @gates)
 }
 
+// All that the job waited for has settled, so it sees the values that it did when it was decided.
 fn Schedule.tolerates(self, id: JobId) -> Bool {
-  claim result == may_fail(@stages[id.stage].template, id.job)
+  require @state(id) is not :waiting
+  claim result == may_fail(@stages[id.stage].template, id.job, @stages)
 
-  @stages[id.stage].template.jobs[id.job].is_tolerated
+  template = @stages[id.stage].template
+  template.jobs[id.job].is_always_tolerated or @meets(template.tolerate_if, id)
 }
 
 pub fn Schedule.cancel(edit self) {
@@ -392,7 +398,9 @@ pub fn Schedule.verdict(self) -> Verdict {
 
   // Only a job that isn't tolerated can fail the run.
   claim (result is :failed) == any stage in @stages {
-    any job, state in stage.states { state is :failed and not may_fail(stage.template, job) }
+    any job, state in stage.states {
+      state is :failed and not may_fail(stage.template, job, @stages)
+    }
   }
 
   if @stages.any(stage => stage.has_failure()) { return :failed }
@@ -435,8 +443,8 @@ fn Schedule.decide(edit self, id: JobId) {
   matches = @gates[id.stage].history(id.job)
   all_passed = stage.history.all_passed and matches.all_passed
   follows_failure = stage.history.has_failure or matches.has_failure
-  should_run =
-    is_when_met(stage.template.when, all_passed, follows_failure) and @meets_condition(id)
+  should_run = is_when_met(stage.template.when, all_passed, follows_failure)
+    and @meets(stage.template.condition, id)
   prove follows_failure == waits_for_failure(stage.template, id.job, @stages)
   prove is_when_met(stage.template.when, all_passed, follows_failure)
     == meets_when(stage.template, id.job, @stages, follows_failure)
@@ -446,14 +454,12 @@ fn Schedule.decide(edit self, id: JobId) {
   proof decisions_stand(old @stages, @stages, @gates)
 }
 
-fn Schedule.meets_condition(self, id: JobId) -> Bool {
+fn Schedule.meets(self, condition: Condition, id: JobId) -> Bool {
   proved require id.stage < @stages.size and @gates[id.stage].has_cleared(id.job)
   proved require can_be_decided(@stages[id.stage].template, id.job, @stages)
-  claim result == @stages[id.stage].template.condition.is_true(
-    answers(@stages[id.stage].template, id.job, @stages)
-  )
+  proved require condition.is_known_after(@stages[id.stage].template.prerequisites)
+  claim result == condition.is_true(answers(condition, @stages[id.stage].template, id.job, @stages))
 
-  condition = @stages[id.stage].template.condition
   condition.holds(
     condition.comparisons.map(each => @value_of(each.left, id) == @value_of(each.right, id))
   )
