@@ -36,6 +36,7 @@ data Shape {
   is_listed: [Bool; 4],  // whether each of those is in `needs_matching`, and so not in `needs`
   when: When?,
   condition: Question?,
+  tolerate: Question?,  // written in place of the patterns for the cells that are tolerated
   fail_fast: Bool,
   is_cleanup: Bool,
 }
@@ -71,17 +72,20 @@ fn Shape.runs_on(self) -> When {
 }
 
 // Returns the condition, unless the file would be refused with it.
-fn Shape.question(self, position: Size) -> Question? {
-  question = try @condition
+fn Shape.allowed(self, condition: Question?, position: Size) -> Question? {
+  question = try condition
   if position == 0 or (@runs_on() is :success and question.asks_result()) { return none }
   question
 }
 
 fn Shape.prerequisites(self, position: Size) -> List<Size> {
-  condition = @question(position).map(question => question.written(self, position)) else ""
+  conditions = [@condition, @tolerate]
+    .filter_map(condition => @allowed(condition, position))
+    .map(question => question.written(self, position))
+    .join(" ")
   var found = List<Size>()
   for source, link in @links[..position] {
-    if link is not :unrelated or @is_listed[source] or condition.contains("t{source}.") {
+    if link is not :unrelated or @is_listed[source] or conditions.contains("t{source}.") {
       found.push(source)
     }
   }
@@ -156,6 +160,14 @@ fn Shape.patterns(self, role: Role) -> Text {
   "[{patterns.join(", ")}]"
 }
 
+fn Shape.written_tolerate(self, position: Size) -> Text {
+  if @allowed(@tolerate, position) is some(question) {
+    return json.quote(question.written(self, position))
+  }
+
+  if @axes is :plain { "{@cells[0].role is :tolerated}" } else { @patterns(:tolerated) }
+}
+
 fn Shape.written(self, position: Size) -> Text {
   var needs = List<Text>(), listed = List<Text>(), inputs = List<(Text, Text)>()
   for source, link in @links[..position] {
@@ -176,20 +188,18 @@ fn Shape.written(self, position: Size) -> Text {
     ("run", `"true"`),
     ("needs", "[{needs.join(", ")}]"),
     ("inputs", object(inputs)),
+    ("tolerate", @written_tolerate(position)),
   ]
-  if @axes is :plain {
-    fields.push(("tolerate", "{@cells[0].role is :tolerated}"))
-  } else if @axes is :empty_list {
+  if @axes is :empty_list {
     fields.push(("include", "[]"))
-  } else {
+  } else if @axes is not :plain {
     fields.push(("matrix", object(@axis_names().map(name => (copy name, copy `["x", "y"]`)))))
     fields.push(("exclude", @patterns(:excluded)))
-    fields.push(("tolerate", @patterns(:tolerated)))
   }
 
   if not listed.is_empty() { fields.push(("needs_matching", "[{listed.join(", ")}]")) }
   if @when is some(when) { fields.push(("when", json.quote(when.name))) }
-  if @question(position) is some(question) {
+  if @allowed(@condition, position) is some(question) {
     fields.push(("if", json.quote(question.written(self, position))))
   }
 
@@ -206,6 +216,8 @@ type Model {
   shapes: List<Shape>,
   is_reversed: Bool,
   states: List<List<State>>,
+  // The jobs that may fail. Each was asked when its `if` was, and not when it failed.
+  excused: List<JobId> = [],
   ended: List<JobId> = [],
   is_canceled: Bool = false,
 }
@@ -345,10 +357,16 @@ fn Model.first_state(self, id: JobId) -> State {
     :always => true
   }
 
-  is_met = shape.question(id.stage) is not some(question) or @answer(question, id)
+  is_met = shape.allowed(shape.condition, id.stage) is not some(question) or @answer(question, id)
   if not (runs and is_met) { return :skipped }
   has_failed_fast = shape.fail_fast and not shape.is_cleanup and @states[id.stage].has(:failed)
   if has_failed_fast { :canceled } else { :queued }
+}
+
+fn Model.is_excused(self, id: JobId) -> Bool {
+  shape = @shapes[id.stage]
+  question = shape.allowed(shape.tolerate, id.stage) else return @job(id).cell.role is :tolerated
+  @answer(question, id)
 }
 
 // They're in the order of the file.
@@ -370,6 +388,7 @@ fn Model.start(edit self) -> JobId? {
     for id in @jobs_of(stage) {
       if @state(id) is :waiting and @awaited(id).all(each => @is_done(each)) {
         @set(id, @first_state(id))
+        if @is_excused(id) { @excused.push(id) }
       }
     }
   }
@@ -392,7 +411,7 @@ fn Model.finish(edit self, id: JobId, ending: Ending) {
   @ended.push(id)
   if ending is :succeeded { return @set(id, :passed) }
   if ending is :stopped and @jobs_in([:stopping]).has(id) { return @set(id, :canceled) }
-  if @job(id).cell.role is :tolerated { return @set(id, :tolerated) }
+  if @excused.has(id) { return @set(id, :tolerated) }
   @set(id, :failed)
   if @shapes[id.stage].fail_fast { @cancel_template(id.stage) }
 }
@@ -517,14 +536,8 @@ test "a template can be listed exactly when the model says so" (
 }
 
 // Most generated jobs are skipped, or wait for a whole template. Here each template lists the one
-// before it, and nothing else holds its jobs back, so that one platform can get far ahead.
-test "agrees with the model along a chain of matches" (
-  shapes: [Shape; 5],
-  is_reversed: Bool,
-  endings: [(u8, Ending, Bool); 20],
-  cancel_at: u8?,
-) {
-  set_time_limit(120s)
+// before it, and has no `if`, so that one platform can get far ahead.
+fn chain_of(shapes: [Shape; 5]) -> [Shape; 5] {
   var chain = shapes
   for position, edit shape in chain {
     if shape.axes is not :os_cpu | :cpu_os { shape.axes = :os }
@@ -539,5 +552,31 @@ test "agrees with the model along a chain of matches" (
     }
   }
 
+  chain
+}
+
+test "agrees with the model along a chain of matches" (
+  shapes: [Shape; 5],
+  is_reversed: Bool,
+  endings: [(u8, Ending, Bool); 20],
+  cancel_at: u8?,
+) {
+  set_time_limit(120s)
+
+  // A condition could mention a template further back, and so wait for the whole of it.
+  chain = chain_of(shapes).map(shape => Shape { ..shape, tolerate: none })
+  compare(Model.new(chain, is_reversed), endings, cancel_at)
+}
+
+test "agrees with the model when conditions say which jobs of a chain may fail" (
+  shapes: [Shape; 5],
+  questions: [Question; 5],
+  is_reversed: Bool,
+  endings: [(u8, Ending, Bool); 20],
+  cancel_at: u8?,
+) {
+  set_time_limit(120s)
+  var chain = chain_of(shapes)
+  for position, edit shape in chain { shape.tolerate = questions[position] }
   compare(Model.new(chain, is_reversed), endings, cancel_at)
 }
