@@ -80,3 +80,19 @@ assert verdict({
 }) == "Verdict: failed (2 passed, 1 failed, 39997 skipped)"
 seconds = time.monotonic() - began
 assert seconds < 10, f"matching took {seconds} seconds"
+
+# Each of 1,000 jobs fails, and is tolerated or not by what its own matches among 20,000 set.
+assert verdict({
+    "probe": {
+        "matrix": {"a": numbers(1000), "b": numbers(20)},
+        "if": "matrix.b == '0'",
+        "run": "echo ::output tier=$((MATRIX_A % 4))",
+    },
+    "build": {
+        "matrix": {"a": numbers(1000)},
+        "needs_matching": ["probe"],
+        "tolerate": "probe.outputs.tier != '0'",
+        "fail_fast": False,
+        "run": "false",
+    },
+}) == "Verdict: failed (1000 passed, 250 failed, 750 tolerated, 19000 skipped)"
