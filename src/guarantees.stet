@@ -141,7 +141,8 @@ spec fn agree_on(awaited: [Waiter], one: [Stage], other: [Stage]) -> Bool {
     }
 }
 
-// Whether a job is skipped, and what it reads, depend on no job but those that it waits for.
+// Whether a job is skipped, what it reads, and whether its failure is tolerated, depend on no job
+// but those that it waits for.
 pub proof fn other_jobs_make_no_difference(
   one: Schedule,
   other: Schedule,
@@ -156,6 +157,7 @@ pub proof fn other_jobs_make_no_difference(
 
   spec template = one.stages[id.stage].template
   claim (one.state(id) is :skipped) == (other.state(id) is :skipped)
+  claim not (one.state(id) is :tolerated and other.state(id) is :failed)
   claim every input in template.inputs {
     operand_value(input.value, template, id.job, one.stages)
       == operand_value(input.value, template, id.job, other.stages)
@@ -170,6 +172,23 @@ pub proof fn other_jobs_make_no_difference(
       == operand_value(input.value, template, id.job, other.stages)
   } by {
     reads_the_same(input.value, template, id.job, one.stages, other.stages)
+  }
+}
+
+// With no condition in `tolerate`, nothing that happens in a run changes which jobs may fail.
+pub proof fn only_a_condition_can_change_who_may_fail(schedule: Schedule, position: Size) {
+  require position < schedule.stages.size
+
+  spec stage = schedule.stages[position]
+
+  require stage.template.tolerate_if == Condition.always_false()
+
+  claim every job, state in stage.states {
+    if stage.template.jobs[job].is_always_tolerated {
+      state is not :failed
+    } else {
+      state is not :tolerated
+    }
   }
 }
 

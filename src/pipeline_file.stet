@@ -46,6 +46,15 @@ spec fn has_jobs_of(template: Template, node: Node) -> Bool {
     and are_jobs_of(template.jobs, matrix, tolerated)
 }
 
+// Text in `tolerate` excuses no job by itself, and nothing else there gives a condition.
+spec fn has_one_way_to_tolerate(template: Template, node: Node) -> Bool {
+  if node.at("tolerate").value() is :text(_) {
+    every job in template.jobs { not job.is_always_tolerated }
+  } else {
+    template.tolerate_if == Condition.always_false()
+  }
+}
+
 // No cleanup job starts at once, and no job waits for a failure that nothing could have.
 spec fn has_something_to_follow(template: Template) -> Bool {
   if template.is_cleanup or template.when is :failure { not template.prerequisites.is_empty() }
@@ -55,6 +64,7 @@ fn read_plan(root: Node) -> Plan {
   claim if succeeds {
     result.templates.size == members_of(root).size and every position, member in members_of(root) {
       has_jobs_of(result.templates[position], member.value)
+        and has_one_way_to_tolerate(result.templates[position], member.value)
     }
   }
 
@@ -112,7 +122,9 @@ fn members_of(root: Node) -> List<json.Member> { root.at("templates").entries().
 
 fn read_template(name: Str, node: Node, positions: Positions) -> Template {
   claim if succeeds {
-    has_jobs_of(result, node) and has_something_to_follow(result)
+    has_jobs_of(result, node)
+      and has_one_way_to_tolerate(result, node)
+      and has_something_to_follow(result)
   }
 
   if not plan.is_name(name) {

@@ -295,6 +295,16 @@ pub fn Schedule.finish(
     other == id or @activity(other) == (old self).activity(other)
   }
 
+  // A job that fails is tolerated exactly when it may fail. If it may, its siblings are left as
+  // they were, however it ends.
+  spec is_excused = may_fail((old @stages)[id.stage].template, id.job, old @stages)
+  claim if ending is :failed { (@state(id) is :tolerated) == is_excused }
+  claim if is_excused {
+    every sibling, state in (old @stages)[id.stage].states {
+      sibling == id.job or @stages[id.stage].states[sibling] == state
+    }
+  }
+
   claim siblings_follow((old @stages)[id.stage], @stages[id.stage], id.job)
   claim every position, before in old @stages {
     position == id.stage or identical(@stages[position], before)

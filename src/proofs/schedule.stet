@@ -38,6 +38,7 @@ spec fn is_decided_alike(template: Template, job: Int, one: [Stage], other: [Sta
     and waits_for_failure(template, job, one) == waits_for_failure(template, job, other)
     and is_due(template, job, one, true) == is_due(template, job, other, true)
     and is_due(template, job, one, false) == is_due(template, job, other, false)
+    and may_fail(template, job, one) == may_fail(template, job, other)
 }
 
 proof fn same_matches_go_alike(template: Template, job: Int, one: Stage, other: Stage) {
@@ -125,7 +126,22 @@ proof fn decides_alike(template: Template, job: Int, one: [Stage], other: [Stage
     same_matches_go_alike(template, job, one[needed], other[needed])
   }
 
-  prove every each in template.condition.comparisons {
+  answers_alike(template.condition, template, job, one, other)
+  answers_alike(template.tolerate_if, template, job, one, other)
+}
+
+proof fn answers_alike(
+  condition: Condition,
+  template: Template,
+  job: Int,
+  one: [Stage],
+  other: [Stage],
+) {
+  require looks_the_same(template, job, one, other),
+    condition.is_known_after(template.prerequisites)
+  claim answers(condition, template, job, one) == answers(condition, template, job, other)
+
+  prove every each in condition.comparisons {
     operand_value(each.left, template, job, one) == operand_value(each.left, template, job, other)
       and operand_value(each.right, template, job, one)
         == operand_value(each.right, template, job, other)
@@ -135,7 +151,8 @@ proof fn decides_alike(template: Template, job: Int, one: [Stage], other: [Stage
   }
 }
 
-// Once all that a job waits for has settled, nothing that happens can change whether it's due.
+// Once all that a job waits for has settled, nothing that happens can change whether it's due, or
+// whether it may fail.
 proof fn decision_stays(template: Template, job: Int, before: [Stage], after: [Stage]) {
   require all_advance(before, after), can_be_decided(template, job, before)
   claim is_decided_alike(template, job, before, after)
@@ -150,6 +167,8 @@ proof fn still_follows_the_rules(before: [Stage], after: [Stage], position: Int,
   require before[position].states[job] is not :waiting,
     follows_the_rules(before[position], job, before)
   claim follows_the_rules(after[position], job, after)
+  claim may_fail(before[position].template, job, before)
+    == may_fail(after[position].template, job, after)
 
   decision_stays(before[position].template, job, before, after)
 }
@@ -173,7 +192,11 @@ proof fn decisions_stand(before: [Stage], after: [Stage], gates: [Gate]) {
 
   claim every position, stage in before {
     every job, state in stage.states {
-      if state is not :waiting { follows_the_rules(after[position], job, after) }
+      if state is not :waiting {
+        follows_the_rules(after[position], job, after)
+          and may_fail(stage.template, job, before)
+            == may_fail(after[position].template, job, after)
+      }
     }
   } by {
     still_follows_the_rules(before, after, position, job)
