@@ -44,12 +44,12 @@ script. Only `run` is required.
 | `matrix` | The values of each setting. A job gets the setting `os` as `$MATRIX_OS`. |
 | `include` | More combinations, each with a value for every setting. It can be used without `matrix`. If `matrix` is left out or empty, `[]` gives no jobs. |
 | `exclude` | Patterns such as `{"os": "mac"}`. A combination that matches one is dropped, even an included one. |
-| `needs` | The prerequisites: templates whose jobs must all settle first. One that's mentioned in `if` or `inputs` is a prerequisite too. |
+| `needs` | The prerequisites: templates whose jobs must all settle first. One that's mentioned in `if`, `tolerate` or `inputs` is a prerequisite too. |
 | `needs_matching` | More prerequisites, in which each job waits only for its [matches](#waiting-only-for-matches). |
 | `when` | `success` (the default): every prerequisite passed, and nothing before them failed. `failure`: a prerequisite failed, or something before it did. It's refused if there are no prerequisites. `always`: either way. |
 | `if` | A further condition, asked for each combination. The job is skipped if it's false. |
 | `inputs` | Variables for the command, as in `{"VERSION": "version.outputs.number"}`. |
-| `tolerate` | `true`, or patterns. These jobs may fail without canceling anything or failing the run. |
+| `tolerate` | `true`, patterns, or [a condition](#tolerating-a-failure-on-a-condition). These jobs may fail without canceling anything or failing the run. |
 | `fail_fast` | A failure cancels the template's other jobs, unless this is `false`. |
 | `cleanup` | With `true`, these jobs are never canceled, and `when` defaults to `always`. They only wait for their prerequisites, and are refused if they have none. |
 | `timeout_seconds` | A command that runs longer is stopped, and fails even if it then exits with 0. What it leaves running when it ends doesn't count. There's no limit by default. |
@@ -61,7 +61,7 @@ A job sets an output by printing the line `::output NAME=VALUE`. Inputs and cond
 | `'text'` | Itself. Write `''` for a quote. |
 | `matrix.os` | This job's setting. |
 | `build.outputs.file` | An output, or empty text if it was never set. If `build` has a matrix, it comes from the jobs that agree with this one on the settings that both have, with one line for each different value. What a tolerated failure set counts as never set, except for cleanup jobs and jobs whose `when` is `failure` or `always`. |
-| `build.result` | `failed` if any of its jobs did, or else `canceled` if any was, `skipped` if all were, and otherwise `passed`. A tolerated failure counts as passed. For a template in `needs_matching`, see [below](#waiting-only-for-matches). In `if`, it needs `when` to be `failure` or `always`. |
+| `build.result` | `failed` if any of its jobs did, or else `canceled` if any was, `skipped` if all were, and otherwise `passed`. A tolerated failure counts as passed. For a template in `needs_matching`, see [below](#waiting-only-for-matches). In a condition, it needs `when` to be `failure` or `always`. |
 
 An input that's over the system's limit for a variable fails its job unrun, even a cleanup job. On Linux that's
 usually 128 KB, counting the name, which 2,000 jobs reach with 70 bytes each.
@@ -79,12 +79,25 @@ waiting, and that time counts toward its timeout. From 130 MB, which takes many 
 ordinary jobs also wait to start. Signals and timeouts are still acted on, and cleanup jobs still start.
 No line is dropped, and the report follows the last of them.
 
+## Tolerating a failure on a condition
+
+`tolerate` can be a condition, written as for `if`. Here the newest Python may fail, except on a stable release:
+
+    "tolerate": "matrix.python == '3.14' and version.outputs.channel != 'stable'"
+
+- It's asked for each job, even a cleanup job, with the values that the job would get in an `if`.
+- If it's true, any failure of the job is tolerated, a timeout too, just as if a pattern had matched it. If it's
+  false, the failure counts like any other.
+- The answer makes no difference to whether the job runs, or to a job that passes. But a template that it mentions
+  is a prerequisite, so the job waits for it, and it counts for `when`.
+- What would be refused in the template's `if` is refused here too, before anything runs.
+
 ## Waiting only for matches
 
 With `"needs_matching": ["build"]`, each platform goes on without waiting for the others. A job's *matches* in
 `build` are the jobs that agree with it on every setting that both templates have. It may have several.
 
-- A job waits for its matches, even if `if` or `inputs` mentions `build`, and for the whole of each other
+- A job waits for its matches, even if a condition or an input mentions `build`, and for the whole of each other
   prerequisite. Then it's decided and can start, whatever its siblings are waiting for.
 - For `when` and `build.result`, only its matches count. Their result is `failed` if any failed, or else
   `canceled` if any was, `passed` if any passed, and otherwise `skipped`. So a tolerated match counts as skipped.
@@ -103,9 +116,9 @@ These are proved for any pipeline and any order of events.
 
 **Which jobs there are** (src/matrix.stet, src/plan.stet, src/pipeline_file.stet)
 
-- A template has exactly one job for each combination that survives the exclusions, and no other. A job
-  is tolerated exactly when a `tolerate` pattern matches it. Both start from the matrix and the patterns
-  as they were read. Reading those from the JSON is only tested.
+- A template has exactly one job for each combination that survives the exclusions, and no other. Unless
+  `tolerate` is a condition, a job is tolerated exactly when a pattern there matches it. Both start from the
+  matrix and the patterns as they were read. Reading those from the JSON is only tested.
 - No pipeline is accepted that has a cycle, or in which a cleanup job, or a job whose `when` is `failure`, has
   no prerequisites. That the others are accepted is only tested.
 
@@ -119,16 +132,19 @@ These are proved for any pipeline and any order of events.
 - A job that finds too many files open only fails for that if no other job is running.
 - A job is *due* if its `when` and its `if` hold, as they're defined above. One that's due is never
   skipped, and one that isn't never runs. A failure counts however far back it was, for the jobs that wait for it.
-- Unless the run is canceled, whether a job is skipped, and what its inputs are, depend on no job but those
-  that it waits for, directly or through others.
+- Unless the run is canceled, whether a job is skipped, what its inputs are, and whether its failure is
+  tolerated, depend on no job but those that it waits for, directly or through others.
 - A condition or an input only reads jobs that have settled, and gets the value that's defined above.
   A settled job's outcome and outputs never change. Parsing a condition or an input,
   and turning a job's `::output` lines into its outputs, are only tested.
 - By the end of a run, each cleanup job that's due has passed or failed, even after a cancel. A command
   that the system couldn't start counts as failed.
 
-**Failing and canceling** (src/stage.stet, src/guarantees.stet)
+**Failing and canceling** (src/stage.stet, src/schedule.stet, src/guarantees.stet)
 
+- If `tolerate` is a condition, a job that fails is tolerated exactly when that's true for it, on the values that
+  it would get in an `if`. The answer doesn't change whether it's due, or whether it passes. Reading the
+  condition, and refusing its mistakes, are only tested.
 - A tolerated job never counts as failed, and its end leaves its siblings as they were. Its failure counts
   as passed for the templates that need the whole of its own, and as skipped where it's a match. Its outputs
   reach no input or condition of an ordinary job whose `when` is `success`.
