@@ -112,57 +112,63 @@ were in `needs`.
 
 ## What's proved, and what's tested
 
-These are proved for any pipeline and any order of events.
+The rules below are proved for any pipeline and any order of events. They all share two gaps:
+
+- They start from the pipeline as it was read. Reading the file, with its matrices, patterns, prerequisites,
+  conditions and inputs, is only tested. So is refusing its mistakes, except where a rule says otherwise.
+- They take a job to have ended once the runner has seen it end, which can be well after its command did.
+  Starting, watching and stopping the real commands is only tested, and has [known bugs](REVIEWS.md).
 
 **Which jobs there are** (src/matrix.stet, src/plan.stet, src/pipeline_file.stet)
 
-- A template has exactly one job for each combination that survives the exclusions, and no other. Unless
-  `tolerate` is a condition, a job is tolerated exactly when a pattern there matches it. Both start from the
-  matrix and the patterns as they were read. Reading those from the JSON is only tested.
+- A template has exactly one job for each combination that survives the exclusions, and no other.
+- Unless `tolerate` is a condition, a failure is tolerated exactly when `tolerate` is `true`, or has a pattern that
+  matches the job.
 - No pipeline is accepted that has a cycle, or in which a cleanup job, or a job whose `when` is `failure`, has
   no prerequisites. That the others are accepted is only tested.
 
 **Which of them run** (src/schedule.stet, src/gate.stet, src/matching.stet, src/rules.stet, src/guarantees.stet)
 
 - No job is started twice. None is started, skipped or canceled, or has its condition asked, until every job
-  that it waits for, directly or through others, has settled. When the schedule offers no job, none is ready,
-  unless it was asked only for a cleanup job, and then none of those is.
-- A job's matches are exactly the jobs that agree with it on the settings that both have. Reading
-  `needs_matching`, refusing its mistakes, and the order among jobs that can start, are only tested.
-- A job that finds too many files open only fails for that if no other job is running.
+  that it waits for, directly or through others, has settled.
+- When the next job is chosen, none that's ready is overlooked. That a free slot is filled promptly, and the order
+  among jobs that are ready, are only tested.
+- A job's matches are exactly the jobs that agree with it on the settings that both have.
+- A job only fails to start for lack of open files if no other job is running.
 - A job is *due* if its `when` and its `if` hold, as they're defined above. One that's due is never
   skipped, and one that isn't never runs. A failure counts however far back it was, for the jobs that wait for it.
 - Unless the run is canceled, whether a job is skipped, what its inputs are, and whether its failure is
   tolerated, depend on no job but those that it waits for, directly or through others.
 - A condition or an input only reads jobs that have settled, and gets the value that's defined above.
-  A settled job's outcome and outputs never change. Parsing a condition or an input,
-  and turning a job's `::output` lines into its outputs, are only tested.
-- By the end of a run, each cleanup job that's due has passed or failed, even after a cancel. A command
+  A settled job's outcome and outputs never change. Turning a job's `::output` lines into its outputs, and
+  giving a command its variables, are only tested.
+- If a run reaches its report, each cleanup job that's due has passed or failed, even after a cancel. A command
   that the system couldn't start counts as failed.
 
 **Failing and canceling** (src/stage.stet, src/schedule.stet, src/guarantees.stet)
 
 - If `tolerate` is a condition, a job that fails is tolerated exactly when that's true for it, on the values that
-  it would get in an `if`. The answer doesn't change whether it's due, or whether it passes. Reading the
-  condition, and refusing its mistakes, are only tested.
+  it would get in an `if`. The answer doesn't change whether it's due, or whether it passes. But a template
+  that the condition mentions is a prerequisite, so the job can be skipped because of it.
 - A tolerated job never counts as failed, and its end leaves its siblings as they were. Its failure counts
   as passed for the templates that need the whole of its own, and as skipped where it's a match. Its outputs
-  reach no input or condition of an ordinary job whose `when` is `success`.
+  are hidden from ordinary jobs whose `when` is `success`, though a job that does see them can pass them on.
 - Under `fail_fast`, any other failure cancels the siblings that are ready to start, and marks the running
-  ones to be stopped. That their commands then do stop is only tested. One that's still waiting never starts.
+  ones to be stopped. One that's still waiting never starts.
 - A job is only canceled in that way, or with the whole run. A cleanup job never is, and no other job is
   started after the run is canceled. That a signal cancels the run is only tested.
 
 **How a run ends** (src/schedule.stet, src/runner.stet)
 
-- The schedule can't get stuck: choosing a job never loops forever, and if none is running and none can
-  start, all have settled. The runner waits for exactly the jobs that were started, at most `--jobs` at
-  once, and only returns when every job has settled. That the commands end, and that the runner sees them
-  end, isn't proved: a job with no timeout can run forever.
-- A job only passes if its command exited with 0. The runner's one call that cancels a command is only made
-  for a canceled job. It only cancels a command or times it out after asking whether that command has ended,
-  and being told that it hasn't. That the answer is right, that a timeout comes at the right time, and that
-  nothing else cuts a command short, are only tested.
+- Jobs never wait for each other forever: if none is running and none can start, all have settled. At most
+  `--jobs` run at once, and the report only comes when every job has settled.
+- That a run ends isn't proved. A job with no timeout can run forever. Even one with a timeout can hold up the run,
+  and its cleanup, for as long as a process outside the job keeps the job's output open.
+- A job only passes if its command exited with 0. That such a job does pass is only tested.
+- A cancel only stops the commands of the jobs that it canceled. Neither a cancel nor a timeout stops a command
+  without first checking that it's still running.
+- Nothing is proved about when a timeout comes. If the runner is suspended or very busy, a job can pass after its
+  timeout, and a quick one that prints a lot can time out.
 - The verdict is "passed" exactly when the run wasn't canceled and every job passed, was skipped or was
   tolerated, and then no job that was due was left out. It's "failed" exactly when a job failed that wasn't
   tolerated.
@@ -170,10 +176,10 @@ These are proved for any pipeline and any order of events.
 These are checked as each pipeline is read: the prerequisites exist and include every template that's
 mentioned, no two settings have the same name, and each job has a value for each setting.
 
-The rest is only tested: reading the file, starting the real commands with their variables, timeouts, the
-log and its limits, the grid, the exit codes, and that nothing panics. src/model.tests writes generated
-pipelines with settings, matches, conditions, inputs and outputs as files, and compares each step of the schedule
-with a separate model. Other tests send a signal at each half second of a run, simulate children that crash
-or hang, and run the built program under a stream of Ctrl-Cs, short of open files, with jobs that print
-through `tee` or leave a helper running, with its log unread and overflowing, on 2,000 real jobs, on
-100,000 combinations and on two matched templates of 20,000 jobs, most of them skipped.
+The rest is only tested too: timeouts, the log and its limits, the printed report, the exit codes, and that
+nothing panics. src/model.tests writes generated pipelines with settings, matches, conditions, inputs and
+outputs as files, and compares each step of the schedule with a separate model. Other tests send a signal at
+each half second of a run, simulate children that crash or hang, and run the built program under a stream of
+Ctrl-Cs, short of open files, with jobs that print through `tee` or leave a helper running, with its log unread
+and overflowing, on 2,000 real jobs, on 100,000 combinations and on two matched templates of 20,000 jobs, most
+of them skipped.
