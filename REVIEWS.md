@@ -102,3 +102,77 @@ Smaller, and not written down anywhere:
   `nohup`. Output that was closed, full, or shared with the log in one file.
 - Size: 20,000 templates ran in 26 s, and a 300 MB line and 30 million lines in 2 s each. `--list` took 0.4 s for
   100,000 inclusions, and 12 s for 45,000 exclusions from 90,000 combinations.
+
+## 2027-01-07, second review, of 4776c0f
+
+Two more bugs, both in how a job's printing is taken in, and each needs an uncommon situation. The code is the same
+as in the review above, so its three bugs are still open.
+
+### Bugs, worst first
+
+**1. A job that prints through `tee` loses its last lines and its outputs if the runner is suspended or busy when
+it ends, and the run passes.**
+
+    {"templates": {
+      "build":   {"run": "bash -c 'exec > >(tee build.log); sleep 1; seq 20000; echo ::output version=2'"},
+      "publish": {"inputs": {"V": "build.outputs.version"}, "run": "echo publishing v$V"}}}
+
+Send SIGTSTP, as Ctrl-Z does, after 0.3 s, and SIGCONT 3 s later. Standard error is a plain file.
+
+- Right: all 20,000 lines and `publishing v2`, as without the signals. README.md says that no line is dropped, and
+  NOTES.md that a `tee` can pass on its last lines. Unlike the relay in bug 2 above, this `tee` isn't slow.
+- Seen: the log stops partway through line 12,774, and the job's own build.log at line 12,091. Then come
+  `publishing v`, "Verdict: passed (2 passed)" and exit code 0, with no word that anything was lost.
+- It needs no signal. Take out the `sleep 1`, add `"many": {"matrix": {"i": [0, 1, …, 1999]}, "run": "true"}`, and
+  run with `--jobs 2001`. It also happened with the default `--jobs`, while the `if` of 100,000 jobs read the
+  `result` of 100,000 others.
+- It depends on how much the job prints meanwhile. `seq 15000` (79 KB) and `seq 20000` (109 KB) lost lines, and
+  `seq 12000` and `seq 25000` didn't.
+
+**2. With the log unread, a job whose text isn't UTF-8 is held up, and times out, well short of 64 MB.**
+
+    {"templates": {"a": {"timeout_seconds": 5,
+      "run": "yes \"$(printf '\\317\\360\\356\\342\\345\\360\\352\\340')\" | head -c 30000000"}}}
+
+That's 30 MB of a Russian word in Windows-1251. Run it as `matrix p.json 2>&1 | (sleep 8; tail -n 2)`.
+
+- Right: `a` passes. README.md says that at least 64 MB of unread lines are kept without holding up any job. It
+  passes in a second if the log is read, and 64 MB of ASCII or of Russian in UTF-8 passes unread.
+- Seen: "FAILED a: took too long".
+
+### For the owner to decide
+
+I tried each of these, and it could hurt a user. None is plainly against README.md or NOTES.md.
+
+- **A condition on an output misses it when the jobs disagree.** `scan` set `vulnerable` to `no` on Linux and `yes`
+  on Mac. `publish`, with `scan.outputs.vulnerable != 'yes'`, ran, and `warn`, with `== 'yes'`, was skipped. The
+  value has two lines, and a condition can't ask about one of them.
+- **Passing on such a value keeps only its first line.** With `linux.zip` and `mac.zip` in `$F`, after
+  `echo "::output f=$F"` the next job got `linux.zip` alone, and the run passed.
+- **A command that `timeout` kills mid-line sets half an output,** since its exit code, 124, isn't above 128. A
+  cleanup job got `/srv/app` for `/srv/app/tmp-42`.
+- **After a signal, a cleanup job can undo work that would never have run.** A waiting `deploy` whose `if` was false
+  became canceled, so `undo`, with `deploy.result != 'skipped'`, ran.
+- **One empty list in a matrix turns its tests off.** `{"os": ["a"], "py": []}` gives "Verdict: passed (no jobs)".
+- **`false | tee log` passes,** as it does in any `sh -e`. So would a failing test that's logged in that way.
+
+Smaller, and not written down anywhere:
+
+- From a terminal, a job with `set -m` or `bash -i` fails with "needed the terminal". The log then has a line that's
+  meant for a programmer, which ends "use group: :inherit. (said once an hour)".
+- `timeout 15 cat /dev/tty` waits out its 15 s, though NOTES.md says that a job fails if it reads the terminal.
+- A job inherits any `MATRIX_` variable that isn't one of its settings, as from an outer run.
+
+### What else I tried, and found right
+
+- 3,000 random pipelines on the built program, with matches and cleanup jobs, `fail_fast` mostly on, and SIGTERM
+  at a random moment in a third of them. The printed grids, the verdicts and the order in which the commands
+  really ran all kept the rules.
+- Stopping: each job had its five seconds, even behind a pipe, `timeout` or `setsid`. `Ctrl-\` and SIGKILL left
+  nothing running, even after a Ctrl-C. None of 400 signals to a busy run's process group was lost or failed a job.
+- Repeated Ctrl-Z while jobs started and printed, without `tee`: no hang, and none of 21 million lines was lost.
+- Limits of 7 to 25 open files, SIGCHLD ignored, signals blocked, no environment, a nonblocking standard output,
+  two runs sharing a log file, and the program or its folder removed during a run.
+- Odd literals, conditions, numbers, nulls, input names, line endings in outputs, and options.
+- Size: a chain and a cycle of 50,000 templates took under a second, 1,000 templates that each need all the earlier
+  ones 2 s, and 10,000 jobs that each read 10,000 different outputs 17 s, counting the jobs that set them.
