@@ -1,8 +1,7 @@
 # Notes
 
 ## Open questions about the spec
-- Does a template that only `tolerate` mentions count for `when`? It does here: it's a prerequisite, as if `if`
-  had mentioned it. So by default the job is skipped unless that template passed.
+None.
 
 ## Rules that must always hold
 1. Each combination that survives the exclusions becomes exactly one job, and nothing else becomes one.
