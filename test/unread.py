@@ -56,6 +56,14 @@ def no_job_is_held_up_by_64_mb():
     assert all(log.count(f"[four (n={n})] | 1234567\n") == 2 * MB for n in [1, 2, 3, 4])
 
 
+def nor_is_one_whose_text_is_not_utf8():
+    # This is a Russian word in Windows-1251. Each of its bytes is shown as three.
+    word = r"\317\360\356\342\345\360\352\340"
+    run = Unread({"old": {"run": f"""yes "$(printf '{word}')" | head -c {9 * 3_400_000}"""}})
+    wait_for_file("cleaned")
+    assert run.read("passed (2 passed)").count("[old] | " + "\ufffd" * 8 + "\n") == 3_400_000
+
+
 def the_run_ends_soon_after_its_reader_has_gone():
     # With their labels, these lines would take most of a minute just to put together.
     runner = start({"blank": {"matrix": {"n": ["x" * 500]}, "run": f"yes '' | head -c {16 * MB}"}})
@@ -69,4 +77,5 @@ timeouts_are_kept()
 for open_stream in [os.pipe, socket_pair, terminal]:
     any_stream_may_be_unread(open_stream)
 no_job_is_held_up_by_64_mb()
+nor_is_one_whose_text_is_not_utf8()
 the_run_ends_soon_after_its_reader_has_gone()
