@@ -74,9 +74,9 @@ Cleanup jobs still run, once their prerequisites have stopped, however many of t
 `Ctrl-\` or SIGKILL ends everything at once, with no cleanup.
 
 The run goes on while standard error is unread, as under a pager. At least 64 MB of unread lines are kept, in
-order and not counting their labels, without holding up any job. Beyond that, a job that prints may be kept
-waiting, and that time counts toward its timeout. From 130 MB, which takes many jobs or a huge line,
-ordinary jobs also wait to start. Signals and timeouts are still acted on, and cleanup jobs still start.
+order, without holding up any job. That counts the bytes that jobs printed, whatever they are. Beyond that, a job
+that prints may be kept waiting, and that time counts toward its timeout. From 130 MB, which takes many jobs or a
+huge line, ordinary jobs also wait to start. Signals and timeouts are still acted on, and cleanup jobs still start.
 No line is dropped, and the report follows the last of them.
 
 ## Tolerating a failure on a condition

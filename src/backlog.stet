@@ -14,9 +14,9 @@ const max_unread = 65 << 20
 const batch_size = 64 << 10
 const batches_per_turn = 256
 
-// Lines that arrived together, each with its line ending. Their prefix is only added as they're
-// written, since it may be far longer than they are.
-type Passage { prefix: Text, lines: Text }
+// Lines that arrived together, each with its line ending. They're only given their prefix and made
+// fit to show as they're written, since that may make them far longer.
+type Passage { prefix: Text, lines: List<u8> }
 
 // Bytes that are ready for standard error, and how many of them it has taken.
 type Batch { bytes: List<u8> = [], sent: Size = 0 }
@@ -42,14 +42,14 @@ pub fn Backlog.new() -> Backlog {
   Backlog { stream: if Exec.standard_stream(:error) is :ok(stream) { stream } else { none } }
 }
 
-pub fn Backlog.add(edit self, prefix: Str, lines: [Text]) {
+pub fn Backlog.add(edit self, prefix: Str, lines: [List<u8>]) {
   if lines.is_empty() { return }
-  passage = Passage { prefix, lines: lines.join("\n") + "\n" }
+  passage = Passage { prefix, lines: concat([lines.join("\n"), "\n"]) }
   @size += passage.lines.size
   @passages.push_back(passage)
 }
 
-pub fn Backlog.note(edit self, message: Str) { @add("", [message]) }
+pub fn Backlog.note(edit self, message: Str) { @add("", [message.bytes]) }
 
 pub fn Backlog.is_empty(self) -> Bool { @passages.is_empty() and @batch.is_sent() }
 
@@ -88,7 +88,8 @@ fn Backlog.next_batch(edit self) -> Batch {
   var batch = Batch {}
   while batch.bytes.size < batch_size and @passages.pop_front() is some(passage) {
     @size -= passage.lines.size
-    labeled = passage.prefix + passage.lines.trim_suffix("\n").replace("\n", "\n{passage.prefix}")
+    text = passage.lines.utf8_lossy()
+    labeled = passage.prefix + text.trim_suffix("\n").replace("\n", "\n{passage.prefix}")
 
     // This escapes whatever a terminal would act on, apart from colors.
     with Stderr = edit batch { io.print_error(labeled) }

@@ -23,13 +23,13 @@ pub fn Capture.new() -> Capture {
 }
 
 // Returns the lines to show, of those that these bytes complete.
-pub fn Capture.add(edit self, stream: Stream, take bytes: List<u8>) -> List<Text> {
+pub fn Capture.add(edit self, stream: Stream, take bytes: List<u8>) -> List<List<u8>> {
   @read(stream, bytes, has_ended: false, sets_outputs: stream is :output)
 }
 
 // Returns the last line of each stream, if it had no line ending. If the command was cut short,
 // that may be half of a line, so it sets no output.
-pub fn Capture.end(edit self, was_cut_short: Bool) -> List<Text> {
+pub fn Capture.end(edit self, was_cut_short: Bool) -> List<List<u8>> {
   @read(:output, [], has_ended: true, sets_outputs: not was_cut_short)
     + @read(:error, [], has_ended: true, sets_outputs: false)
 }
@@ -40,9 +40,9 @@ fn Capture.read(
   take bytes: List<u8>,
   has_ended: Bool,
   sets_outputs: Bool,
-) -> List<Text> {
+) -> List<List<u8>> {
   edit reader = if stream is :output { @output_lines } else { @error_lines }
-  var shown = List<Text>()
+  var shown = List<List<u8>>()
   while reader.next_from_buffer(edit bytes, has_ended) catch _ { panic("a line has no limit") } {
     line = reader.line()
     if sets_outputs and line.strip_prefix(marker) is some(assignment) {
@@ -54,7 +54,7 @@ fn Capture.read(
       @has_bad_output = true
     }
 
-    shown.push(line.utf8_lossy())
+    shown.push(line)
   }
 
   shown

@@ -279,4 +279,4 @@ fn ActiveJob.read(edit self, stream: capture.Stream, take bytes: List<u8>, edit 
 }
 
 // Whole lines are shown, so that those of jobs that run together don't get mixed up.
-fn show(edit log: Backlog, label: Str, lines: [Text]) { log.add("[{label}] | ", lines) }
+fn show(edit log: Backlog, label: Str, lines: [List<u8>]) { log.add("[{label}] | ", lines) }
