@@ -1,0 +1,30 @@
+#!/usr/bin/env python3
+"""Tests when $PROGRAM lets a last line with no line ending set an output."""
+from watched_runs import Run, check_all
+
+
+def tidy_gets(command, value, outcome):
+    run = Run({
+        "a": {"run": command},
+        "tidy": {"cleanup": True, "inputs": {"V": "a.outputs.v"}, "run": 'printf %s "$V" > got'},
+    })
+    run.end()
+    assert run.read("got") == value, run.read("got")
+    assert f"[a] {outcome}" in run.log(), run.log()
+    return run
+
+
+check_all(tidy_gets, [
+    ("(printf '::output v=/srv/app'; sleep 30; echo /tmp-42) &", "", "passed"),
+    ("echo ::output v=/srv/old; (printf '::output v'; sleep 30; echo =/srv/new) &", "/srv/old", "passed"),
+    (
+        """echo ::output v=/srv/old; timeout 0.5 sh -c "printf '::output v=/srv/app'; sleep 30; echo /tmp-42" """,
+        "/srv/old",
+        "failed: exit code 124",
+    ),
+    ("printf '::output v=1'", "1", "passed"),
+    ("""bash -c "exec > >(tee copy); printf '::output v=2'" """, "2", "passed"),
+    ("sleep 30 & printf '::output v=3'", "", "passed"),
+    ("sleep 30 & echo ::output v=4", "4", "passed"),
+    ("printf '::output v=5'; exit 1", "", "failed: exit code 1"),
+])

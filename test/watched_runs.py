@@ -1,0 +1,36 @@
+"""What several scripts share: runs of $PROGRAM, each in a folder of its own, so that many can go at once."""
+import json
+import os
+import subprocess
+import tempfile
+from concurrent.futures import ThreadPoolExecutor
+from pathlib import Path
+
+
+class Run:
+    def __init__(self, templates, jobs=8):
+        self.folder = Path(tempfile.mkdtemp(dir="."))
+        (self.folder / "p.json").write_text(json.dumps({"templates": templates}))
+        with open(self.folder / "log", "w") as log:
+            command = [os.environ["PROGRAM"], "--jobs", str(jobs), "p.json"]
+            self.runner = subprocess.Popen(command, cwd=self.folder, stdout=subprocess.PIPE, stderr=log, text=True)
+
+    def end(self):
+        """Returns the report."""
+        try:
+            return self.runner.communicate(timeout=100)[0]
+        finally:
+            self.runner.kill()
+
+    def read(self, name):
+        return (self.folder / name).read_text()
+
+    def log(self):
+        return self.read("log").splitlines()
+
+
+def check_all(check, cases, at_once=8):
+    with ThreadPoolExecutor(at_once) as pool:
+        checks = [(case, pool.submit(check, *case)) for case in cases]
+    failures = [f"{case}: {each.exception()!r}" for case, each in checks if each.exception()]
+    assert not failures, f"{len(failures)} of {len(checks)} cases failed:\n" + "\n".join(failures)
