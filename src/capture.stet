@@ -30,6 +30,10 @@ pub fn Capture.add(edit self, stream: Stream, take bytes: List<u8>) -> List<List
 // Returns the last line of each stream, if it had no line ending. If the command was cut short,
 // that may be half of a line, so it sets no output.
 pub fn Capture.end(edit self, was_cut_short: Bool) -> List<List<u8>> {
+  claim if was_cut_short {
+    identical(@outputs, old @outputs) and @has_bad_output == old @has_bad_output
+  }
+
   @read(:output, [], has_ended: true, sets_outputs: not was_cut_short)
     + @read(:error, [], has_ended: true, sets_outputs: false)
 }
@@ -41,6 +45,9 @@ fn Capture.read(
   has_ended: Bool,
   sets_outputs: Bool,
 ) -> List<List<u8>> {
+  claim sets_outputs
+    or (identical(@outputs, old @outputs) and @has_bad_output == old @has_bad_output)
+
   edit reader = if stream is :output { @output_lines } else { @error_lines }
   var shown = List<List<u8>>()
   while reader.next_from_buffer(edit bytes, has_ended) catch _ { panic("a line has no limit") } {

@@ -222,15 +222,22 @@ fn Runner.handle(edit self, take event: children.Event<JobId>) {
   match take event {
     :output(id, bytes) => @active[id].read(:output, bytes, edit @log)
     :error(id, bytes) => @active[id].read(:error, bytes, edit @log)
-    :exited(id, result) => @finish(id, result.status)
+    :exited(id, result) => @finish(id, result)
     :writable(_) => panic("no command is sent input")
   }
 }
 
-fn Runner.finish(edit self, id: JobId, status: exec.ExitStatus) {
-  claim if @schedule.state(id) is :passed { status is :exited(0) }
-  claim if status is not :exited(0) | :canceled { @schedule.state(id) is :failed | :tolerated }
+fn Runner.finish(edit self, id: JobId, ended: exec.RunResult) {
+  claim if @schedule.state(id) is :passed { ended.status is :exited(0) }
+  claim if ended.status is not :exited(0) | :canceled {
+    @schedule.state(id) is :failed | :tolerated
+  }
 
+  // Unless the job ran its whole course, other jobs only get what its whole lines had set.
+  claim (ended.status is :exited(0) and ended.complete)
+    or identical(@schedule.stages[id.stage].outputs[id.job], (old @active)[id].capture.outputs)
+
+  status = ended.status
   var job = @active.swap_remove(id) else panic("only an active job ends")
   show(edit @log, job.label, job.capture.end(was_cut_short(status)))
 

@@ -28,3 +28,32 @@ check_all(tidy_gets, [
     ("sleep 30 & echo ::output v=4", "4", "passed"),
     ("printf '::output v=5'; exit 1", "", "failed: exit code 1"),
 ])
+
+# Each of these prints a last line, and then ends by itself or doesn't.
+PRINTERS = {
+    "{}": True,
+    "(sleep 0.1; {}) &": True,
+    "{} | cat &": True,
+    "({}; sleep 30) &": False,
+    "({}; sleep 30) | setsid cat &": False,
+    "{}; sleep 30 &": False,
+    "{}; sleep 30 > /dev/null &": False,
+}
+
+
+def only_a_job_that_runs_its_course_sets_it(printer, last_line, code):
+    command = f"""echo ::output v=old; {printer.format(f"printf '{last_line}'")}\nexit {code}"""
+    counts = PRINTERS[printer] and code == 0
+    is_malformed = "=" not in last_line
+    outcome = f"failed: exit code {code}" if code else "passed"
+    if counts and is_malformed:
+        outcome = "failed: expected ::output NAME=VALUE"
+    sets = counts and not is_malformed
+    run = tidy_gets(command, "new" if sets else "old", outcome)
+    assert (f"[a] | {last_line}" in run.log()) != sets, run.log()
+
+
+check_all(only_a_job_that_runs_its_course_sets_it, [
+    (printer, last_line, code)
+    for printer in PRINTERS for last_line in ["::output v=new", "::output v"] for code in [0, 1, 124, 137]
+])
