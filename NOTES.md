@@ -30,6 +30,7 @@ None.
 16. If `tolerate` is a condition, a job that fails is tolerated exactly when that's true for it, on the values
     that it would get in an `if`. The answer makes no difference to whether it runs, or to a job that passes.
 17. A pipeline with no condition in `tolerate` is untouched by the rules for one.
+18. A line that the runner cut short never sets an output.
 
 ## Other rules that a user would notice
 - A template with jobs can't list one with none in `needs_matching`, since its jobs would have no match.
@@ -57,8 +58,6 @@ None.
 - `::output` lines count only on standard output, and aren't shown. The last value wins, and outputs are kept
   even if the job then fails or is canceled. A malformed one, or one that isn't UTF-8 or has a NUL, fails the job.
 - `::output` has to begin its line. After text with no line ending, it's shown, and sets nothing.
-- If a job is stopped or killed, or exits with a code above 128, a last line with no line ending may be half
-  of one. It's shown, and sets no output.
 - A job has no standard input, and fails if it reads the terminal. What it leaves running gets one second
   to end, so that a `tee` can pass on its last lines, and is then killed. So a job can't start a server for a
   later one. Until they're gone the job keeps its slot, and its failure cancels no siblings. But its outcome

@@ -54,7 +54,11 @@ script. Only `run` is required.
 | `cleanup` | With `true`, these jobs are never canceled, and `when` defaults to `always`. They only wait for their prerequisites, and are refused if they have none. |
 | `timeout_seconds` | A command that runs longer is stopped, and fails even if it then exits with 0. What it leaves running when it ends doesn't count. There's no limit by default. |
 
-A job sets an output by printing the line `::output NAME=VALUE`. Inputs and conditions can use these values:
+A job sets an output by printing the line `::output NAME=VALUE`. A last line with no line ending sets one only if the
+command exited with 0, wasn't stopped, and everything that could print for it ended by itself. Otherwise it's shown
+and sets nothing, an earlier value stays, and the job's outcome is unaffected.
+
+Inputs and conditions can use these values:
 
 | Value | Meaning |
 |-|-|

@@ -423,17 +423,17 @@ test "wherever and however a job is cut short, its outputs are those that it had
   })
 }
 
-test "a job that ends by itself needn't end its last line, even if it fails" {
+test "a job that ends by itself needn't end its last line, unless it fails" {
   templates = [
     `"vm": {"run": "create"}`,
     `"tidy": {"run": "pass", "cleanup": true, "inputs": {"ID": "vm.outputs.id"}}`,
   ]
 
   with_pipeline(templates.join(", "), () => {
-    code = each(0, 1, 128)
+    code = each(0, 1, 124, 128, 255)
     script("create", Script { steps: [:stdout("::output id=i-42")], code })
     expect run_command("p.json").exit_code == min(code, 1)
-    expect variables() == ["", "ID=i-42"]
+    expect variables() == ["", if code == 0 { "ID=i-42" } else { "ID=" }]
   })
 }
 

@@ -239,7 +239,7 @@ fn Runner.finish(edit self, id: JobId, ended: exec.RunResult) {
 
   status = ended.status
   var job = @active.swap_remove(id) else panic("only an active job ends")
-  show(edit @log, job.label, job.capture.end(was_cut_short(status)))
+  show(edit @log, job.label, job.capture.end(was_cut_short(ended)))
 
   @schedule.finish(id, ending_of(status, job.capture.has_bad_output), job.capture.outputs)
   state = @schedule.state(id)
@@ -257,8 +257,10 @@ fn Runner.finish(edit self, id: JobId, ended: exec.RunResult) {
   }
 }
 
-// The shell exits with 128 plus the signal's number if a program that it ran was killed.
-fn was_cut_short(status: exec.ExitStatus) -> Bool { status is not :exited(0..=128) }
+// Any exit code but 0 may mean that one of the command's programs was killed.
+fn was_cut_short(ended: exec.RunResult) -> Bool {
+  ended.status is not :exited(0) or not ended.complete
+}
 
 table ending_of(status: exec.ExitStatus, has_bad_output: Bool) -> Ending {
   :exited(0) | false => :succeeded
