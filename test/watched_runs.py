@@ -1,10 +1,16 @@
 """What several scripts share: runs of $PROGRAM, each in a folder of its own, so that many can go at once."""
 import json
 import os
+import signal
 import subprocess
 import tempfile
+import time
 from concurrent.futures import ThreadPoolExecutor
 from pathlib import Path
+
+
+def quick_jobs(count):
+    return {"matrix": {"i": list(range(count))}, "run": "true"}
 
 
 class Run:
@@ -14,6 +20,18 @@ class Run:
         with open(self.folder / "log", "w") as log:
             command = [os.environ["PROGRAM"], "--jobs", str(jobs), "p.json"]
             self.runner = subprocess.Popen(command, cwd=self.folder, stdout=subprocess.PIPE, stderr=log, text=True)
+
+    def wait_for(self, name):
+        deadline = time.monotonic() + 30
+        while not (self.folder / name).exists():
+            assert time.monotonic() < deadline, f"{name} never appeared"
+            time.sleep(0.01)
+
+    def suspend(self, seconds):
+        """Stops the runner as Ctrl-Z does, which doesn't reach its jobs."""
+        self.runner.send_signal(signal.SIGSTOP)
+        time.sleep(seconds)
+        self.runner.send_signal(signal.SIGCONT)
 
     def end(self):
         """Returns the report."""
