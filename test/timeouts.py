@@ -1,6 +1,6 @@
 #!/usr/bin/env python3
 """Tests that $PROGRAM judges timeouts rightly while it's busy or suspended."""
-from watched_runs import Run, check_all, quick_jobs
+from watched_runs import DISTRACTIONS, Run, check_all, distracted_run, quick_jobs
 
 
 def beside_many_starts():
@@ -21,4 +21,29 @@ def across_a_suspension():
     assert report.startswith("a  passed\n"), report
 
 
+# With the runner to itself, each of these takes a fraction of its time.
+QUICK = {
+    "quiet": "sleep 0.2",
+    "loud": "sleep 0.2; seq 100000",
+    "errors": "sleep 0.2; seq 100000 >&2",
+    "relayed": "sleep 0.2; seq 100000 | cat",
+    "long": f"sleep 0.2; yes {'x' * 999} | head -c 30000000",
+}
+ENDLESS = {"idle": "sleep 600", "chatty": "while :; do echo tick; sleep 0.01; done", "flood": "yes"}
+
+
+def only_a_jobs_own_time_counts(distraction):
+    templates = {name: {"run": command, "timeout_seconds": 2} for name, command in {**QUICK, **ENDLESS}.items()}
+    templates["over"] = {"run": "touch began; sleep 2", "timeout_seconds": 1}
+    report = distracted_run(templates, distraction, keeps_log=False).end()
+    late = {line.split()[1][:-1] for line in report.splitlines() if line.endswith(": took too long")}
+
+    # How long the conditions take depends on the machine.
+    if distraction == "conditions":
+        late.discard("over")
+    can_watch = distraction in ["nothing", "starts", "floods"]
+    assert late == {*ENDLESS, *["over"] * can_watch}, late
+
+
 check_all(lambda check: check(), [(beside_many_starts,), (across_a_suspension,)])
+check_all(only_a_jobs_own_time_counts, [(each,) for each in DISTRACTIONS], at_once=2)

@@ -13,11 +13,45 @@ def quick_jobs(count):
     return {"matrix": {"i": list(range(count))}, "run": "true"}
 
 
+# Ways to keep a run from its jobs for a few seconds, from just after one has made the file "began". Each is
+# the templates to add, and the lengths of the times that the runner is suspended.
+GATE = {"run": "until [ -e began ]; do sleep 0.01; done"}
+SQUARE = {"a": list(range(180)), "b": list(range(180))}
+DISTRACTIONS = {
+    "nothing": ({}, []),
+    "a suspension": ({}, [3]),
+    "short suspensions": ({}, [0.07] * 40),
+    "starts": ({"gate": GATE, "many": {**quick_jobs(1500), "needs": ["gate"]}}, []),
+    "floods": ({"gate": GATE, "many": {**quick_jobs(40), "needs": ["gate"], "run": "yes | head -c 2000000"}}, []),
+    "conditions": ({
+        "gate": GATE,
+        "source": {"matrix": SQUARE, "if": "'a' == 'b'", "run": "true"},
+        "reader": {
+            "matrix": {"c": SQUARE["a"], "d": SQUARE["b"]},
+            "needs": ["gate"],
+            "when": "always",
+            "if": "source.outputs.v == 'set'",
+            "run": "true",
+        },
+    }, []),
+}
+
+
+def distracted_run(templates, distraction, **options):
+    more, suspensions = DISTRACTIONS[distraction]
+    run = Run({**templates, **more}, jobs=2000, **options)
+    run.wait_for("began")
+    for seconds in suspensions:
+        run.suspend(seconds)
+        time.sleep(0.002)
+    return run
+
+
 class Run:
-    def __init__(self, templates, jobs=8):
+    def __init__(self, templates, jobs=8, keeps_log=True):
         self.folder = Path(tempfile.mkdtemp(dir="."))
         (self.folder / "p.json").write_text(json.dumps({"templates": templates}))
-        with open(self.folder / "log", "w") as log:
+        with open(self.folder / "log" if keeps_log else os.devnull, "w") as log:
             command = [os.environ["PROGRAM"], "--jobs", str(jobs), "p.json"]
             self.runner = subprocess.Popen(command, cwd=self.folder, stdout=subprocess.PIPE, stderr=log, text=True)
 
