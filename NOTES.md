@@ -31,6 +31,7 @@ None.
     that it would get in an `if`. The answer makes no difference to whether it runs, or to a job that passes.
 17. A pipeline with no condition in `tolerate` is untouched by the rules for one.
 18. A line that the runner cut short never sets an output.
+19. No job times out for having waited on a busy or suspended runner.
 
 ## Other rules that a user would notice
 - A template with jobs can't list one with none in `needs_matching`, since its jobs would have no match.
@@ -45,7 +46,7 @@ None.
 - A cleanup job that fails fails the run, unless it's tolerated. A run that both failed and was canceled has
   the verdict "failed", and still ends by its signal.
 - When slots are scarce, templates go in the order of the file. Cleanup jobs count toward `--jobs` too.
-- Each running job takes about three open files. If there are too few for another, it waits for those that
+- Each running job takes about five open files. If there are too few for another, it waits for those that
   are running, so fewer than `--jobs` may run at once. A job that the system can't start for any other
   reason, or with none running, fails and isn't tried again, even a cleanup job.
 - If a grid would have more than ten cells for each job, its jobs get a row each instead.
@@ -62,6 +63,8 @@ None.
   to end, so that a `tee` can pass on its last lines, and is then killed. So a job can't start a server for a
   later one. Until they're gone the job keeps its slot, and its failure cancels no siblings. But its outcome
   is its command's, and no timeout or cancel cuts that second short.
+- A job is taken to have been waiting for the runner if it printed over 4 KB between two reads. Conditions count
+  as huge if they take over a tenth of a second. As much again before them, or before a Ctrl-Z, may go uncounted.
 - If standard error is closed, the run goes on. If it's only unread, the report and the exit wait for it, even
   after a signal. A signal in that wait still cancels the run, though every job keeps its outcome.
 - If the system won't let standard error be opened a second time, the run waits whenever it's unread.
@@ -70,5 +73,5 @@ None.
 - A line is held in memory until it ends, however long it is.
 - All combinations are held in memory, before the exclusions. A million take about 700 MB.
 - Each job that reads an output looks through all the jobs that could have set it. In an `if`, 10,000 jobs
-  that read 10,000 take under a second, but 100,000 that read 100,000 take a minute, while signals and
-  timeouts wait. In `tolerate`, a job that passes doesn't look.
+  that read 10,000 take under a second, but 100,000 that read 100,000 take a minute, while signals
+  wait. In `tolerate`, a job that passes doesn't look.

@@ -52,7 +52,7 @@ script. Only `run` is required.
 | `tolerate` | `true`, patterns, or [a condition](#tolerating-a-failure-on-a-condition). These jobs may fail without canceling anything or failing the run. |
 | `fail_fast` | A failure cancels the template's other jobs, unless this is `false`. |
 | `cleanup` | With `true`, these jobs are never canceled, and `when` defaults to `always`. They only wait for their prerequisites, and are refused if they have none. |
-| `timeout_seconds` | A command that runs longer is stopped, and fails even if it then exits with 0. What it leaves running when it ends doesn't count. There's no limit by default. |
+| `timeout_seconds` | A command that runs longer is stopped, and fails even if it then exits with 0. What it leaves running when it ends doesn't count, and nor does [the runner's time](#time-that-doesnt-count). There's no limit by default. |
 
 A job sets an output by printing the line `::output NAME=VALUE`. A last line with no line ending sets one only if the
 command exited with 0, wasn't stopped, and everything that could print for it ended by itself. Otherwise it's shown
@@ -82,6 +82,14 @@ order, without holding up any job. That counts the bytes that jobs printed, what
 that prints may be kept waiting, and that time counts toward its timeout. From 130 MB, which takes many jobs or a
 huge line, ordinary jobs also wait to start. Signals and timeouts are still acted on, and cleanup jobs still start.
 No line is dropped, and the report follows the last of them.
+
+## Time that doesn't count
+
+Sometimes the runner can't watch its jobs at all, because it's suspended by Ctrl-Z or is working out a huge template's
+conditions. That time doesn't count toward a timeout, so a job may run longer and pass.
+
+Nor does time in which a job may have been waiting for the runner to take what it printed, while that was starting
+other jobs or taking what they printed. So ten jobs that all print as fast as they can get about ten times as long.
 
 ## Tolerating a failure on a condition
 

@@ -44,8 +44,10 @@ fn main() -> u8 {
   if options.list { return print_output(report.job_list(plan), 0) }
 
   max_running = options.jobs else Process.cpu_count()
-  finished =
-    sockets.receive_signals([:int, :term, :hup], signals => runner.run(plan, max_running, signals))
+  finished = sockets.receive_signals(
+    [:int, :term, :hup, :cont],
+    signals => runner.run(plan, max_running, signals),
+  )
   exit_code = if finished.schedule.verdict() is :passed { 0 } else { exit_failed }
   final_code = print_output(report.outcomes(finished.schedule, finished.problems), exit_code)
 

@@ -118,6 +118,17 @@ test "a job fails if it takes too long, or can't be started" {
   })
 }
 
+test "SIGCONT neither cancels the run nor spares a job that takes too long" {
+  with_pipeline(`"a": {"run": "slow", "timeout_seconds": 5}, "b": {"run": "slow"}`, () => {
+    process = start_command("-j 2 p.json")
+    wait(2s)
+    process.signal(:cont)
+    wait(3.5s)
+    expect process.stderr().ends_with("[a] failed: took too long\n")
+    expect process.wait_for_exit(1m) == 1 and states_in(process.stdout()) == "FAILED passed"
+  })
+}
+
 test "a job that's short of files fails if there's no other to wait for" {
   with_pipeline(`"a": {"run": "slow"}, "b": {"run": "pass", "matrix": {"n": [1, 2]}}`, () => {
     Exec.spawn.answer_next(:failed(:too_many))

@@ -10,6 +10,7 @@ import ./plan { Plan }
 import ./schedule { JobId, Schedule }
 import ./shell { Lookout }
 import ./stage { Ending, all_advance }
+import ./turn { Turn, tick }
 
 // How long a command has between SIGTERM and SIGKILL.
 const grace = 5s
@@ -27,7 +28,11 @@ pub type JobCount = Int where it >= 1
 type ActiveJob {
   label: Text,
   capture: Capture,
-  deadline: MonotonicTime,
+  started: MonotonicTime,
+  // What remains of its timeout.
+  time_left: Duration,
+  // How much it has printed in this turn.
+  printed: Size = 0,
   // Whether its command has been told to stop, or was seen to have ended. Either way its processes
   // only have seconds left, and no later timeout or cancel concerns it.
   is_ending: Bool = false,
@@ -42,14 +47,18 @@ type Runner {
   commands: Children<JobId>,
   lookout: Lookout,
   log: Backlog,
+  turn: Turn,
   next_look: MonotonicTime,
   active: Map<JobId, ActiveJob> = Map(),
+  // Whether the next job is waiting for another to end and close its files.
+  lacks_files: Bool = false,
   problems: Map<JobId, Text> = Map(),
   signal: SignalKind? = none,
 }
   // The runner waits for just those jobs that the schedule has seen start and not end.
   claim every id: JobId { @active.has(id) == (@schedule.activity(id) is :active) }
   claim @active.size <= @max_running
+  claim not (@lacks_files and @active.is_empty())
   claim @schedule.is_canceled == (@signal is not none)
   claim every method {
     all_advance(old @schedule.stages, @schedule.stages) and @max_running == old @max_running
@@ -63,8 +72,8 @@ pub data Finished {
   signal: SignalKind?,
 }
 
-// Runs the plan until every job has settled and the log has been written. A signal cancels the run,
-// and any later one is ignored.
+// Runs the plan until every job has settled and the log has been written. A signal other than
+// SIGCONT cancels the run, and any later one is ignored.
 pub fn run(plan: Plan, max_running: JobCount, signals: SignalQueue) -> Finished {
   claim result.schedule.follows(plan) and result.schedule.has_ended()
   claim result.schedule.is_canceled == (result.signal is not none)
@@ -86,35 +95,60 @@ pub fn run(plan: Plan, max_running: JobCount, signals: SignalQueue) -> Finished 
     commands: Children<JobId>.new(0),
     lookout: Lookout.new(),
     log: Backlog.new(),
+    turn: Turn.new(Clock.monotonic()),
     next_look: Clock.monotonic(),
   }
 
   loop {
     runner.log.write_some()
-    runner.start_jobs(signals)
-    runner.stop_jobs()
+    has_started = runner.start_job(signals)
     runner.pace_jobs()
     if runner.active.is_empty() and runner.log.is_empty() { break }
-    wait = runner.time_to_next_deadline()
+    wait = if has_started { 0s } else { runner.time_to_next_deadline() }
     (_, received, _) =
       tasks.race(() => runner.commands.wait(), () => signals.next(wait), () => runner.log.wait())
-    if received is some(signal) { runner.cancel(signal) }
+    if received is some(signal) { runner.take_signal(signal) }
     while runner.commands.next() is some(event) { runner.handle(event) }
+    runner.end_turn(signals)
+    runner.stop_jobs()
   }
 
   Finished { schedule: take runner.schedule, problems: take runner.problems, signal: runner.signal }
 }
 
-fn Runner.start_jobs(edit self, signals: SignalQueue) {
+// Returns whether it started one. The next waits for another turn, so that the running jobs are
+// watched however many are starting.
+fn Runner.start_job(edit self, signals: SignalQueue) -> Bool {
   claim if @active.is_empty() and @log.is_empty() { @schedule.has_ended() }
 
-  while @active.size < @max_running {
+  // None should start after a signal.
+  @take_signals(signals)
+  @active.size < @max_running and not @lacks_files and @start_next()
+}
+
+fn Runner.take_signals(edit self, signals: SignalQueue) {
+  while signals.next(wait: 0s) is some(signal) {
     invariant all_advance(old @schedule.stages, @schedule.stages)
 
-    // Starting many commands takes a while, and none should start after a signal.
-    if signals.next(wait: 0s) is some(signal) { @cancel(signal) }
-    if not @start_next() { return }
+    @take_signal(signal)
   }
+}
+
+// SIGCONT means that the runner has been suspended.
+fn Runner.take_signal(edit self, signal: SignalKind) {
+  if signal is :cont { @turn.forget(Clock.monotonic()) } else { @cancel(signal) }
+}
+
+fn Runner.end_turn(edit self, signals: SignalQueue) {
+  // The clock is read first, so that any suspension before that time is known of.
+  now = Clock.monotonic()
+  @take_signals(signals)
+  for _, edit job in @active {
+    job.time_left -= @turn.charge(now, job.started, job.printed)
+    job.printed = 0
+  }
+
+  @turn = @turn.next(now)
 }
 
 fn Runner.cancel(edit self, signal: SignalKind) {
@@ -137,10 +171,9 @@ fn Runner.stop_jobs(edit self) {
     last Lookout.has_ended(_, _, id) returned false
   }
 
-  now = Clock.monotonic()
   for id, edit job in @active {
     is_canceled = @schedule.state(id) is :stopping
-    if job.is_ending or (not is_canceled and now < job.deadline) { continue }
+    if job.is_ending or (not is_canceled and job.time_left > 0s) { continue }
     job.is_ending = true
     if @lookout.has_ended(@commands, id) { continue }
     if is_canceled { @commands.stop(id) } else { @commands.set_time_limit(id, 0s) }
@@ -163,12 +196,9 @@ fn Runner.pace_jobs(edit self) {
 }
 
 fn Runner.time_to_next_deadline(self) -> Duration {
-  now = Clock.monotonic()
   var time = forever
   for _, job in @active {
-    if job.is_ending { continue }
-    time = min(time, job.deadline - now)
-    if job.is_paused { time = min(time, @next_look - now) }
+    if not job.is_ending { time = min(time, min(job.time_left, tick)) }
   }
 
   time
@@ -194,13 +224,22 @@ fn Runner.start_next(edit self) -> Bool {
   // A timeout given here would also count the time that's taken by what the command leaves behind.
   claim before Children<JobId>.add(_, _, _, timeout, _) { timeout == forever }
 
-  id = @schedule.next_job(only_cleanup: @log.is_overflowing()) else return false
+  asked = Clock.monotonic()
+  next = @schedule.next_job(only_cleanup: @log.is_overflowing())
+  inputs = if next is some(id) { @schedule.inputs(id) } else { [] }
+  answered = Clock.monotonic()
+  @turn.add_conditions(asked, answered)
+
+  id = next else return false
   template = @schedule.stages[id.stage].template
   job = template.jobs[id.job]
-  started = shell.start(template, job, @schedule.inputs(id))
+  started = shell.start(template, job, inputs)
+  now = Clock.monotonic()
+  @turn.add_overhead(answered, now)
 
   // The command hasn't run, so it can wait for another job to end and close its files.
-  if started is :failed(:too_many) and not @active.is_empty() { return false }
+  @lacks_files = started is :failed(:too_many) and not @active.is_empty()
+  if @lacks_files { return false }
 
   @schedule.start(id)
   label = template.label(job)
@@ -212,7 +251,8 @@ fn Runner.start_next(edit self) -> Bool {
   @active[id] = ActiveJob {
     label,
     capture: Capture.new(),
-    deadline: Clock.monotonic() + template.timeout,
+    started: now,
+    time_left: template.timeout,
   }
 
   true
@@ -220,8 +260,8 @@ fn Runner.start_next(edit self) -> Bool {
 
 fn Runner.handle(edit self, take event: children.Event<JobId>) {
   match take event {
-    :output(id, bytes) => @active[id].read(:output, bytes, edit @log)
-    :error(id, bytes) => @active[id].read(:error, bytes, edit @log)
+    :output(id, bytes) => @read(id, :output, bytes)
+    :error(id, bytes) => @read(id, :error, bytes)
     :exited(id, result) => @finish(id, result)
     :writable(_) => panic("no command is sent input")
   }
@@ -239,9 +279,13 @@ fn Runner.finish(edit self, id: JobId, ended: exec.RunResult) {
 
   status = ended.status
   var job = @active.swap_remove(id) else panic("only an active job ends")
+  @lacks_files = false
   show(edit @log, job.label, job.capture.end(was_cut_short(ended)))
 
+  asked = Clock.monotonic()
   @schedule.finish(id, ending_of(status, job.capture.has_bad_output), job.capture.outputs)
+  @turn.add_conditions(asked, Clock.monotonic())
+
   state = @schedule.state(id)
   if state is :failed | :tolerated {
     problem: Text = if status is :exited(0) {
@@ -281,10 +325,13 @@ fn describe(status: exec.ExitStatus) -> Text {
   }
 }
 
-fn ActiveJob.read(edit self, stream: capture.Stream, take bytes: List<u8>, edit log: Backlog) {
-  if @is_ending { @last_bytes += bytes.size }
-  lines = @capture.add(stream, bytes)
-  show(edit log, @label, lines)
+fn Runner.read(edit self, id: JobId, stream: capture.Stream, take bytes: List<u8>) {
+  edit job = @active[id]
+  @turn.add_printed(bytes.size)
+  job.printed += bytes.size
+  if job.is_ending { job.last_bytes += bytes.size }
+  lines = job.capture.add(stream, bytes)
+  show(edit @log, job.label, lines)
 }
 
 // Whole lines are shown, so that those of jobs that run together don't get mixed up.
