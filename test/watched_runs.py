@@ -16,13 +16,14 @@ def quick_jobs(count):
 # Ways to keep a run from its jobs for a few seconds, from just after one has made the file "began". Each is
 # the templates to add, and the lengths of the times that the runner is suspended.
 GATE = {"run": "until [ -e began ]; do sleep 0.01; done"}
+UNSHOWN_FLOOD = "yes ::output a=b | head -n 600000"
 SQUARE = {"a": list(range(180)), "b": list(range(180))}
 DISTRACTIONS = {
     "nothing": ({}, []),
     "a suspension": ({}, [3]),
     "short suspensions": ({}, [0.07] * 40),
     "starts": ({"gate": GATE, "many": {**quick_jobs(1500), "needs": ["gate"]}}, []),
-    "floods": ({"gate": GATE, "many": {**quick_jobs(40), "needs": ["gate"], "run": "yes | head -c 2000000"}}, []),
+    "floods": ({"gate": GATE, "many": {**quick_jobs(40), "needs": ["gate"], "run": UNSHOWN_FLOOD}}, []),
     "conditions": ({
         "gate": GATE,
         "source": {"matrix": SQUARE, "if": "'a' == 'b'", "run": "true"},
