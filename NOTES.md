@@ -31,7 +31,7 @@ None.
     that it would get in an `if`. The answer makes no difference to whether it runs, or to a job that passes.
 17. A pipeline with no condition in `tolerate` is untouched by the rules for one.
 18. A line that the runner cut short never sets an output.
-19. No job times out for having waited on a busy or suspended runner.
+19. No job loses a line or an output, or times out, for having waited on a busy or suspended runner.
 
 ## Other rules that a user would notice
 - A template with jobs can't list one with none in `needs_matching`, since its jobs would have no match.
@@ -59,10 +59,14 @@ None.
 - `::output` lines count only on standard output, and aren't shown. The last value wins, and outputs are kept
   even if the job then fails or is canceled. A malformed one, or one that isn't UTF-8 or has a NUL, fails the job.
 - `::output` has to begin its line. After text with no line ending, it's shown, and sets nothing.
+- A leftover process that has given up both standard output and standard error can't print for its job. So
+  killing it doesn't keep a last line with no line ending from setting an output.
+- A line that has an ending counts even if its job was stopped, and even if a trap printed that ending.
 - A job has no standard input, and fails if it reads the terminal. What it leaves running gets one second
   to end, so that a `tee` can pass on its last lines, and is then killed. So a job can't start a server for a
   later one. Until they're gone the job keeps its slot, and its failure cancels no siblings. But its outcome
-  is its command's, and no timeout or cancel cuts that second short.
+  is its command's, and no timeout or cancel cuts that second short. It begins when the runner sees that the command
+  has ended, which takes up to a tenth of a second, or one second with 2,000 jobs running.
 - A job is taken to have been waiting for the runner if it printed over 4 KB between two reads. Conditions count
   as huge if they take over a tenth of a second. As much again before them, or before a Ctrl-Z, may go uncounted.
 - If standard error is closed, the run goes on. If it's only unread, the report and the exit wait for it, even

@@ -91,6 +91,10 @@ conditions. That time doesn't count toward a timeout, so a job may run longer an
 Nor does time in which a job may have been waiting for the runner to take what it printed, while that was starting
 other jobs or taking what they printed. So ten jobs that all print as fast as they can get about ten times as long.
 
+The same goes for the five seconds after SIGTERM, and for the second that a job's leftover processes get once its
+command has ended. So a `tee` can pass on its last lines, however long the runner is suspended or busy. What's still
+running after that second is killed, and the log says so.
+
 ## Tolerating a failure on a condition
 
 `tolerate` can be a condition, written as for `if`. Here the newest Python may fail, except on a stable release:

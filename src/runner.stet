@@ -15,28 +15,38 @@ import ./turn { Turn, tick }
 // How long a command has between SIGTERM and SIGKILL.
 const grace = 5s
 
+// How long the processes that a command leaves behind have to end by themselves. One of them may be
+// a `tee` that's still passing on the command's last lines.
+const time_to_drain = 1s
+
 // What a job that's ending may still print while the log is full. Its processes are about to be
 // killed, so a `tee` that was kept waiting would lose its lines.
 const max_last_bytes = 4 << 20
 
-// How often a full log's jobs are looked at, to find those that have begun to end.
-const look_interval = 100ms
+// The jobs are looked at each tick, to find the commands that have ended. If there are hundreds,
+// the time between looks is this much for each.
+const look_interval_per_job = 500us
 
 pub type JobCount = Int where it >= 1
+
+// After `running`, a job's processes only have seconds left, and no timeout or cancel concerns it.
+type Phase =
+  | running
+  | draining                    // Its command was seen to have ended by itself.
+  | cleared(could_print: Bool)  // What that left behind was then killed.
+  | stopping(exec.ExitStatus)   // Its command was told to stop, and this is how it will have ended.
 
 // A job that has been started, and whose processes aren't all gone.
 type ActiveJob {
   label: Text,
   capture: Capture,
   started: MonotonicTime,
-  // What remains of its timeout.
+  phase: Phase = :running,
+  // What remains of its timeout, or of the time that its processes have to end.
   time_left: Duration,
   // How much it has printed in this turn.
   printed: Size = 0,
-  // Whether its command has been told to stop, or was seen to have ended. Either way its processes
-  // only have seconds left, and no later timeout or cancel concerns it.
-  is_ending: Bool = false,
-  // How much it has printed since then.
+  // How much it has printed since it stopped running.
   last_bytes: Size = 0,
   is_paused: Bool = false,
 }
@@ -81,8 +91,13 @@ pub fn run(plan: Plan, max_running: JobCount, signals: SignalQueue) -> Finished 
   // Each of these calls is only made by the method whose claims cover it.
   claim never uses shell.start except [Runner.start_next]
   claim never uses Schedule.start except [Runner.start_next]
-  claim never uses Children.stop except [Runner.stop_jobs]
-  claim never uses Children.set_time_limit except [Runner.stop_jobs]
+  claim never uses ActiveJob.stop except [Runner.stop_jobs]
+  claim never uses shell.stop except [ActiveJob.stop]
+  claim never uses shell.kill except [ActiveJob.kill]
+
+  // These would go by the clock, and not by the time that counts against a job.
+  claim never uses Children.stop
+  claim never uses Children.set_time_limit
   claim never uses Schedule.finish except [Runner.finish]
 
   // A print would hold up the run while nobody reads it.
@@ -158,37 +173,45 @@ fn Runner.cancel(edit self, signal: SignalKind) {
   @schedule.cancel()
 }
 
-// Stops the commands of the jobs that are canceled or late. One that has ended by itself keeps its
-// outcome, and what it left behind keeps its time to drain.
+// Stops the commands of the jobs that are canceled or late, and kills what has had its time to end.
+// A command that has ended by itself keeps its outcome, and what it left behind gets time to drain.
 fn Runner.stop_jobs(edit self) {
-  claim before Children<JobId>.stop(_, id) {
-    (old @schedule).state(id) is :stopping
-      and not (old @schedule).stages[id.stage].template.is_cleanup
-      and last Lookout.has_ended(_, _, id) returned false
+  claim before ActiveJob.stop(_, _, id, _) { last Lookout.has_ended(_, _, id) returned false }
+  claim before ActiveJob.stop(job, _, id, status) {
+    if status is :canceled {
+      (old @schedule).state(id) is :stopping
+        and not (old @schedule).stages[id.stage].template.is_cleanup
+    } else {
+      job.time_left <= 0s
+    }
   }
 
-  claim before Children<JobId>.set_time_limit(_, id, _) {
-    last Lookout.has_ended(_, _, id) returned false
+  now = Clock.monotonic()
+  should_look = now >= @next_look
+  if should_look {
+    @next_look = now + max(tick, look_interval_per_job * @active.size)
   }
 
   for id, edit job in @active {
-    is_canceled = @schedule.state(id) is :stopping
-    if job.is_ending or (not is_canceled and job.time_left > 0s) { continue }
-    job.is_ending = true
-    if @lookout.has_ended(@commands, id) { continue }
-    if is_canceled { @commands.stop(id) } else { @commands.set_time_limit(id, 0s) }
+    is_running = job.phase is :running
+    is_canceled = is_running and @schedule.state(id) is :stopping
+    is_due = is_canceled or job.time_left <= 0s
+    if not is_due and not (is_running and should_look) { continue }
+    if not is_running {
+      job.kill(@commands, id, edit @log)
+    } else if @lookout.has_ended(@commands, id) {
+      job.phase = :draining
+      job.time_left = time_to_drain
+    } else if is_due {
+      job.stop(@commands, id, if is_canceled { :canceled } else { :timed_out })
+    }
   }
 }
 
 // Reads no more from the jobs while the log is full, so that those that print have to wait.
 fn Runner.pace_jobs(edit self) {
-  now = Clock.monotonic()
-  should_look = @log.is_full() and now >= @next_look
-  if should_look { @next_look = now + look_interval }
-
   for id, edit job in @active {
-    if should_look and not job.is_ending { job.is_ending = @lookout.has_ended(@commands, id) }
-    must_wait = @log.is_full() and (not job.is_ending or job.last_bytes > max_last_bytes)
+    must_wait = @log.is_full() and (job.phase is :running or job.last_bytes > max_last_bytes)
     if must_wait == job.is_paused { continue }
     job.is_paused = must_wait
     for stream in children.Stream.all { @commands.pause(id, stream, must_wait) }
@@ -197,10 +220,7 @@ fn Runner.pace_jobs(edit self) {
 
 fn Runner.time_to_next_deadline(self) -> Duration {
   var time = forever
-  for _, job in @active {
-    if not job.is_ending { time = min(time, min(job.time_left, tick)) }
-  }
-
+  for _, job in @active { time = min(time, min(job.time_left, tick)) }
   time
 }
 
@@ -268,19 +288,23 @@ fn Runner.handle(edit self, take event: children.Event<JobId>) {
 }
 
 fn Runner.finish(edit self, id: JobId, ended: exec.RunResult) {
-  claim if @schedule.state(id) is :passed { ended.status is :exited(0) }
-  claim if ended.status is not :exited(0) | :canceled {
-    @schedule.state(id) is :failed | :tolerated
-  }
+  spec phase = (old @active)[id].phase
+  spec has_succeeded = ended.status is :exited(0) and phase is not :stopping(_)
+  claim if @schedule.state(id) is :passed { has_succeeded }
+  claim has_succeeded
+    or ended.status is :canceled
+    or phase is :stopping(:canceled)
+    or @schedule.state(id) is :failed | :tolerated
 
   // Unless the job ran its whole course, other jobs only get what its whole lines had set.
-  claim (ended.status is :exited(0) and ended.complete)
+  spec was_cut_off = if phase is :cleared(could_print) { could_print } else { not ended.complete }
+  claim (has_succeeded and not was_cut_off)
     or identical(@schedule.stages[id.stage].outputs[id.job], (old @active)[id].capture.outputs)
 
-  status = ended.status
   var job = @active.swap_remove(id) else panic("only an active job ends")
   @lacks_files = false
-  show(edit @log, job.label, job.capture.end(was_cut_short(ended)))
+  status = if job.phase is :stopping(reason) { reason } else { ended.status }
+  show(edit @log, job.label, job.capture.end(was_cut_short(job.phase, ended)))
 
   asked = Clock.monotonic()
   @schedule.finish(id, ending_of(status, job.capture.has_bad_output), job.capture.outputs)
@@ -302,8 +326,12 @@ fn Runner.finish(edit self, id: JobId, ended: exec.RunResult) {
 }
 
 // Any exit code but 0 may mean that one of the command's programs was killed.
-fn was_cut_short(ended: exec.RunResult) -> Bool {
-  ended.status is not :exited(0) or not ended.complete
+fn was_cut_short(phase: Phase, ended: exec.RunResult) -> Bool {
+  ended.status is not :exited(0) or match phase {
+    :running | :draining => not ended.complete
+    :cleared(could_print) => could_print
+    :stopping(_) => true
+  }
 }
 
 table ending_of(status: exec.ExitStatus, has_bad_output: Bool) -> Ending {
@@ -329,9 +357,30 @@ fn Runner.read(edit self, id: JobId, stream: capture.Stream, take bytes: List<u8
   edit job = @active[id]
   @turn.add_printed(bytes.size)
   job.printed += bytes.size
-  if job.is_ending { job.last_bytes += bytes.size }
+  if job.phase is not :running { job.last_bytes += bytes.size }
   lines = job.capture.add(stream, bytes)
   show(edit @log, job.label, lines)
+}
+
+fn ActiveJob.stop(edit self, commands: Children<JobId>, id: JobId, status: exec.ExitStatus) {
+  if commands.child(id) is some(command) { shell.stop(command) }
+  @phase = :stopping(status)
+  @time_left = grace
+}
+
+fn ActiveJob.kill(edit self, commands: Children<JobId>, id: JobId, edit log: Backlog) {
+  // No process is killed before it has had its time to end.
+  proved require @phase is not :running and @time_left <= 0s
+
+  @time_left = forever
+  command = commands.child(id) else return
+  if Exec.has_ended(command) { return }
+  if @phase is :draining {
+    @phase = :cleared(shell.can_print(command))
+    log.note("[{@label}] killed the leftover processes that were still running")
+  }
+
+  shell.kill(command)
 }
 
 // Whole lines are shown, so that those of jobs that run together don't get mixed up.

@@ -1,15 +1,12 @@
-// Starts a job's command, and tells when it has ended. This is the only module that starts
-// programs.
+// Starts a job's command, tells when it has ended, and stops its processes. This is the only module
+// that starts programs.
 import children { Children }
 import exec
+import net
 import system
 import unix
 import ./plan { Job, Template }
 import ./schedule { JobId }
-
-// How long the processes that a command leaves behind have to end by themselves. One of them may be
-// a `tee` that's still passing on the command's last lines.
-const time_to_drain = 1s
 
 // Values reach the command only as variables, so the shell never reads one as code.
 pub fn start(template: Template, job: Job, inputs: [(Text, Text)]) -> exec.StartResult {
@@ -18,10 +15,25 @@ pub fn start(template: Template, job: Job, inputs: [(Text, Text)]) -> exec.Start
     env.push(variable("MATRIX_{axis.name.upper_ascii()}", job.values[position]))
   }
 
-  // In a tree, all that the command started ends with it, and the terminal's Ctrl-C doesn't reach
-  // it.
-  options = exec.Start { output: :pipe, error: :pipe, env, group: :tree(time_to_drain) }
+  // A tree holds all that the command started, and the terminal's Ctrl-C doesn't reach it. A time
+  // limit here would run on while the runner is suspended, so the runner kills what's left behind.
+  options = exec.Start { output: :pipe, error: :pipe, env, group: :tree(forever) }
   exec.start(exec.any_program("sh", ["-e", "-c", "--", template.command]), options)
+}
+
+// Asks a job's processes to end, even those that are paused.
+pub fn stop(command: exec.ChildId) {
+  _ = Exec.signal(command, :term, group: true)
+  _ = Exec.signal(command, :cont, group: true)
+}
+
+pub fn kill(command: exec.ChildId) { _ = Exec.signal(command, :kill, group: true) }
+
+// Whether any process may still print for the job. A stream is closed once it's read to its end.
+pub fn can_print(command: exec.ChildId) -> Bool {
+  [exec.Stream.output, :error].any(
+    stream => Exec.stream(command, stream) is some(pipe) and Net.is_open(pipe)
+  )
 }
 
 // Looks up commands among the system's processes. That takes open files, which the jobs may have
@@ -37,9 +49,13 @@ pub fn Lookout.has_ended(edit self, commands: Children<JobId>, id: JobId) -> Boo
   pid = Exec.pid(command)
   if pid <= 0 { return true }
 
-  @reserve = none
-  process = Machine.process(pid)
-  @reserve = Exec.pipe()
+  var process = Machine.process(pid)
+  if process is :failed(:too_many) {
+    @reserve = none
+    process = Machine.process(pid)
+    @reserve = Exec.pipe()
+  }
+
   process is :failed(:missing)
 }
 

@@ -38,6 +38,7 @@ PRINTERS = {
     "({}; sleep 30) | setsid cat &": False,
     "{}; sleep 30 &": False,
     "{}; sleep 30 > /dev/null &": False,
+    "{}; sleep 30 > /dev/null 2>&1 &": True,
 }
 
 
