@@ -32,6 +32,7 @@ None.
 17. A pipeline with no condition in `tolerate` is untouched by the rules for one.
 18. A line that the runner cut short never sets an output.
 19. No job loses a line or an output, or times out, for having waited on a busy or suspended runner.
+20. Once a job's own processes are gone, no other process can keep it from settling, or its cleanup from starting.
 
 ## Other rules that a user would notice
 - A template with jobs can't list one with none in `needs_matching`, since its jobs would have no match.
@@ -60,7 +61,8 @@ None.
   even if the job then fails or is canceled. A malformed one, or one that isn't UTF-8 or has a NUL, fails the job.
 - `::output` has to begin its line. After text with no line ending, it's shown, and sets nothing.
 - A leftover process that has given up both standard output and standard error can't print for its job. So
-  killing it doesn't keep a last line with no line ending from setting an output.
+  killing it doesn't keep a last line with no line ending from setting an output. Nor does an outside process
+  that holds only standard error, though one that holds standard output does.
 - A line that has an ending counts even if its job was stopped, and even if a trap printed that ending.
 - A job has no standard input, and fails if it reads the terminal. What it leaves running gets one second
   to end, so that a `tee` can pass on its last lines, and is then killed. So a job can't start a server for a

@@ -77,6 +77,9 @@ Ctrl-C, SIGTERM or SIGHUP cancels the run. Running jobs get SIGTERM, and SIGKILL
 Cleanup jobs still run, once their prerequisites have stopped, however many of those signals come.
 `Ctrl-\` or SIGKILL ends everything at once, with no cleanup.
 
+A job settles once its own processes are gone, even if a process outside it holds its output open. That outsider is
+left running, but nobody reads what it prints after that, so it gets a broken pipe.
+
 The run goes on while standard error is unread, as under a pager. At least 64 MB of unread lines are kept, in
 order, without holding up any job. That counts the bytes that jobs printed, whatever they are. Beyond that, a job
 that prints may be kept waiting, and that time counts toward its timeout. From 130 MB, which takes many jobs or a

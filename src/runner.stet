@@ -49,6 +49,8 @@ type ActiveJob {
   // How much it has printed since it stopped running.
   last_bytes: Size = 0,
   is_paused: Bool = false,
+  // Whether its processes were found to be gone when their time was up.
+  is_gone: Bool = false,
 }
 
 type Runner {
@@ -264,7 +266,10 @@ fn Runner.start_next(edit self) -> Bool {
   @schedule.start(id)
   label = template.label(job)
   @log.note("[{label}] started")
-  if not @commands.add(id, started, forever, exec.StopOptions { grace }) {
+
+  // Once a job's processes are gone, all that they printed is in its pipes, and is still read. Only
+  // an outsider could print more.
+  if not @commands.add(id, started, forever, exec.StopOptions { grace, read_after: 0s }) {
     panic("the schedule never starts a job twice")
   }
 
@@ -372,9 +377,14 @@ fn ActiveJob.kill(edit self, commands: Children<JobId>, id: JobId, edit log: Bac
   // No process is killed before it has had its time to end.
   proved require @phase is not :running and @time_left <= 0s
 
-  @time_left = forever
+  @time_left = tick
   command = commands.child(id) else return
-  if Exec.has_ended(command) { return }
+
+  // After stopping a job that needed the terminal, Children would wait for an outsider to let go.
+  if @is_gone { shell.close_streams(command) }
+  @is_gone = Exec.has_ended(command)
+  if @is_gone { return }
+
   if @phase is :draining {
     @phase = :cleared(shell.can_print(command))
     log.note("[{@label}] killed the leftover processes that were still running")

@@ -30,10 +30,14 @@ pub fn stop(command: exec.ChildId) {
 pub fn kill(command: exec.ChildId) { _ = Exec.signal(command, :kill, group: true) }
 
 // Whether any process may still print for the job. A stream is closed once it's read to its end.
-pub fn can_print(command: exec.ChildId) -> Bool {
-  [exec.Stream.output, :error].any(
-    stream => Exec.stream(command, stream) is some(pipe) and Net.is_open(pipe)
-  )
+pub fn can_print(command: exec.ChildId) -> Bool { pipes_of(command).any(pipe => Net.is_open(pipe)) }
+
+pub fn close_streams(command: exec.ChildId) {
+  for pipe in pipes_of(command) { Net.close(pipe) }
+}
+
+fn pipes_of(command: exec.ChildId) -> List<net.ConnId> {
+  [exec.Stream.output, :error].filter_map(stream => Exec.stream(command, stream))
 }
 
 // Looks up commands among the system's processes. That takes open files, which the jobs may have
