@@ -29,12 +29,18 @@ const look_interval_per_job = 500us
 
 pub type JobCount = Int where it >= 1
 
+// Why a command was told to stop. Its job ends that way, however the command then exits.
+table StopReason | status: exec.ExitStatus {
+  canceled       | :canceled
+  timed_out      | :timed_out
+}
+
 // After `running`, a job's processes only have seconds left, and no timeout or cancel concerns it.
 type Phase =
   | running
   | draining                    // Its command was seen to have ended by itself.
   | cleared(could_print: Bool)  // What that left behind was then killed.
-  | stopping(exec.ExitStatus)   // Its command was told to stop, and this is how it will have ended.
+  | stopping(StopReason)
 
 // A job that has been started, and whose processes aren't all gone.
 type ActiveJob {
@@ -96,11 +102,11 @@ pub fn run(plan: Plan, max_running: JobCount, signals: SignalQueue) -> Finished 
   claim never uses ActiveJob.stop except [Runner.stop_jobs]
   claim never uses shell.stop except [ActiveJob.stop]
   claim never uses shell.kill except [ActiveJob.kill]
+  claim never uses Schedule.finish except [Runner.finish]
 
   // These would go by the clock, and not by the time that counts against a job.
   claim never uses Children.stop
   claim never uses Children.set_time_limit
-  claim never uses Schedule.finish except [Runner.finish]
 
   // A print would hold up the run while nobody reads it.
   claim never uses Stderr except [Backlog.write_some]
@@ -179,8 +185,8 @@ fn Runner.cancel(edit self, signal: SignalKind) {
 // A command that has ended by itself keeps its outcome, and what it left behind gets time to drain.
 fn Runner.stop_jobs(edit self) {
   claim before ActiveJob.stop(_, _, id, _) { last Lookout.has_ended(_, _, id) returned false }
-  claim before ActiveJob.stop(job, _, id, status) {
-    if status is :canceled {
+  claim before ActiveJob.stop(job, _, id, reason) {
+    if reason is :canceled {
       (old @schedule).state(id) is :stopping
         and not (old @schedule).stages[id.stage].template.is_cleanup
     } else {
@@ -308,7 +314,7 @@ fn Runner.finish(edit self, id: JobId, ended: exec.RunResult) {
 
   var job = @active.swap_remove(id) else panic("only an active job ends")
   @lacks_files = false
-  status = if job.phase is :stopping(reason) { reason } else { ended.status }
+  status = if job.phase is :stopping(reason) { reason.status } else { ended.status }
   show(edit @log, job.label, job.capture.end(was_cut_short(job.phase, ended)))
 
   asked = Clock.monotonic()
@@ -367,9 +373,9 @@ fn Runner.read(edit self, id: JobId, stream: capture.Stream, take bytes: List<u8
   show(edit @log, job.label, lines)
 }
 
-fn ActiveJob.stop(edit self, commands: Children<JobId>, id: JobId, status: exec.ExitStatus) {
+fn ActiveJob.stop(edit self, commands: Children<JobId>, id: JobId, reason: StopReason) {
   if commands.child(id) is some(command) { shell.stop(command) }
-  @phase = :stopping(status)
+  @phase = :stopping(reason)
   @time_left = grace
 }
 
