@@ -131,8 +131,9 @@ pub fn run(plan: Plan, max_running: JobCount, signals: SignalQueue) -> Finished 
     (_, received, _) =
       tasks.race(() => runner.commands.wait(), () => signals.next(wait), () => runner.log.wait())
     if received is some(signal) { runner.take_signal(signal) }
-    while runner.commands.next() is some(event) { runner.handle(event) }
+    events = runner.take_events()
     runner.end_turn(signals)
+    for event in take events { runner.handle(event) }
     runner.stop_jobs()
   }
 
@@ -162,6 +163,22 @@ fn Runner.take_signal(edit self, signal: SignalKind) {
   if signal is :cont { @turn.forget(Clock.monotonic()) } else { @cancel(signal) }
 }
 
+fn Runner.take_events(edit self) -> List<children.Event<JobId>> {
+  var events = List<children.Event<JobId>>()
+  while @commands.next() is some(event) {
+    if event is :output(id, bytes) | :error(id, bytes) {
+      @turn.add_printed(bytes.size)
+      @active[id].printed += bytes.size
+    }
+
+    events.push(event)
+  }
+
+  events
+}
+
+// A turn ends as the pipes are read, since that shows who may have been waiting since the last
+// time.
 fn Runner.end_turn(edit self, signals: SignalQueue) {
   // The clock is read first, so that any suspension before that time is known of.
   now = Clock.monotonic()
@@ -291,8 +308,8 @@ fn Runner.start_next(edit self) -> Bool {
 
 fn Runner.handle(edit self, take event: children.Event<JobId>) {
   match take event {
-    :output(id, bytes) => @read(id, :output, bytes)
-    :error(id, bytes) => @read(id, :error, bytes)
+    :output(id, bytes) => @active[id].read(:output, bytes, edit @log)
+    :error(id, bytes) => @active[id].read(:error, bytes, edit @log)
     :exited(id, result) => @finish(id, result)
     :writable(_) => panic("no command is sent input")
   }
@@ -364,13 +381,10 @@ fn describe(status: exec.ExitStatus) -> Text {
   }
 }
 
-fn Runner.read(edit self, id: JobId, stream: capture.Stream, take bytes: List<u8>) {
-  edit job = @active[id]
-  @turn.add_printed(bytes.size)
-  job.printed += bytes.size
-  if job.phase is not :running { job.last_bytes += bytes.size }
-  lines = job.capture.add(stream, bytes)
-  show(edit @log, job.label, lines)
+fn ActiveJob.read(edit self, stream: capture.Stream, take bytes: List<u8>, edit log: Backlog) {
+  if @phase is not :running { @last_bytes += bytes.size }
+  lines = @capture.add(stream, bytes)
+  show(edit log, @label, lines)
 }
 
 fn ActiveJob.stop(edit self, commands: Children<JobId>, id: JobId, reason: StopReason) {
