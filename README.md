@@ -136,7 +136,7 @@ The rules below are proved for any pipeline and any order of events. They all sh
 - They start from the pipeline as it was read. Reading the file, with its matrices, patterns, prerequisites,
   conditions and inputs, is only tested. So is refusing its mistakes, except where a rule says otherwise.
 - They take a job to have ended once the runner has seen it end, which can be well after its command did.
-  Starting, watching and stopping the real commands is only tested, and has [known bugs](REVIEWS.md).
+  Starting, watching and stopping the real commands is only tested.
 
 **Which jobs there are** (src/matrix.stet, src/plan.stet, src/pipeline_file.stet)
 
@@ -181,13 +181,15 @@ The rules below are proved for any pipeline and any order of events. They all sh
 
 - Jobs never wait for each other forever: if none is running and none can start, all have settled. At most
   `--jobs` run at once, and the report only comes when every job has settled.
-- That a run ends isn't proved. A job with no timeout can run forever. Even one with a timeout can hold up the run,
-  and its cleanup, for as long as a process outside the job keeps the job's output open.
-- A job only passes if its command exited with 0. That such a job does pass is only tested.
+- That a run ends isn't proved. A job with no timeout can run forever. That no outside process can keep a job from
+  settling is only tested.
+- A job only passes if its command exited with 0 and wasn't stopped. That such a job does pass is only tested.
+- A last line with no line ending sets no output unless the command exited with 0, wasn't stopped, and nothing was
+  seen to be cut off. Seeing that is only tested, and so is setting the output otherwise.
 - A cancel only stops the commands of the jobs that it canceled. Neither a cancel nor a timeout stops a command
   without first checking that it's still running.
-- Nothing is proved about when a timeout comes. If the runner is suspended or very busy, a job can pass after its
-  timeout, and a quick one that prints a lot can time out.
+- A timeout only stops a command, and the runner only kills a job's processes, once the job's count of time has run
+  out. That the count is right is only tested, apart from the bounds on one turn of the runner's loop in src/turn.stet.
 - The verdict is "passed" exactly when the run wasn't canceled and every job passed, was skipped or was
   tolerated, and then no job that was due was left out. It's "failed" exactly when a job failed that wasn't
   tolerated.
@@ -200,5 +202,5 @@ nothing panics. src/model.tests writes generated pipelines with settings, matche
 outputs as files, and compares each step of the schedule with a separate model. Other tests send a signal at
 each half second of a run, simulate children that crash or hang, and run the built program under a stream of
 Ctrl-Cs, short of open files, with jobs that print through `tee` or leave a helper running, with its log unread
-and overflowing, on 2,000 real jobs, on 100,000 combinations and on two matched templates of 20,000 jobs, most
-of them skipped.
+and overflowing, suspended or busy as jobs print, end and time out, with a job's output held by an outsider, on 2,000
+real jobs, on 100,000 combinations and on two matched templates of 20,000 jobs, most of them skipped.

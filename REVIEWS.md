@@ -1,5 +1,7 @@
 # Reviews
 
+The five bugs in these two reviews have been fixed. The rest is as the reviewers found it.
+
 ## 2027-01-07, of 41a4339
 
 Three bugs, all in how real commands are watched, and each needs an uncommon situation. None was found in
