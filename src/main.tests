@@ -486,11 +486,14 @@ test "a condition can ask which job failed" {
 
 test "whichever children crash or hang, the cleanup runs last, and the verdict fits the grid" {
   templates = [
-    `"test": {"run": "pass", "matrix": {"n": [1, 2, 3]}, "tolerate": [{"n": 1}], "timeout_seconds": 60}`,
-    `"tidy": {"run": "slow", "needs": ["test"], "cleanup": true, "timeout_seconds": 600}`,
+    `"test": {"run": "pass", "matrix": {"n": [1, 2, 3]}, "tolerate": [{"n": 1}], "timeout_seconds": 2}`,
+    `"tidy": {"run": "slow", "needs": ["test"], "cleanup": true, "timeout_seconds": 4}`,
   ]
 
   with_pipeline(templates.join(", "), () => {
+    // Each tick of the runner is another place for a fault, so these are kept short.
+    script("pass", Script { steps: [:sleep(200ms)] })
+    script("slow", Script { steps: [:sleep(400ms)] })
     result = simulate(() => run_command("-j 2 p.json"))
 
     // Standard error can fail too, so the log isn't relied on. A start that failed is still a call.
