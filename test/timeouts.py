@@ -21,6 +21,15 @@ def across_a_suspension():
     assert report.startswith("a  passed\n"), report
 
 
+def behind_a_flood_of_short_lines():
+    run = Run({
+        "long": {"run": f"yes {'x' * 999} | head -c 100000000", "timeout_seconds": 2},
+        "flood": {"run": "yes", "timeout_seconds": 4},
+    }, keeps_log=False)
+    report = run.end()
+    assert report.startswith("long   passed\nflood  FAILED\n"), report
+
+
 # With the runner to itself, each of these takes a fraction of its time.
 QUICK = {
     "quiet": "sleep 0.2",
@@ -45,5 +54,5 @@ def only_a_jobs_own_time_counts(distraction):
     assert late == {*ENDLESS, *["over"] * can_watch}, late
 
 
-check_all(lambda check: check(), [(beside_many_starts,), (across_a_suspension,)])
+check_all(lambda check: check(), [(beside_many_starts,), (across_a_suspension,), (behind_a_flood_of_short_lines,)])
 check_all(only_a_jobs_own_time_counts, [(each,) for each in DISTRACTIONS], at_once=2)
