@@ -10,7 +10,7 @@ import ./plan { Plan }
 import ./schedule { JobId, Schedule }
 import ./shell { Lookout }
 import ./stage { Ending, all_advance }
-import ./turn { Turn, tick }
+import ./turn { Printing, Turn, tick }
 
 // How long a command has between SIGTERM and SIGKILL.
 const grace = 5s
@@ -50,8 +50,8 @@ type ActiveJob {
   phase: Phase = :running,
   // What remains of its timeout, or of the time that its processes have to end.
   time_left: Duration,
-  // How much it has printed in this turn.
-  printed: Size = 0,
+  // What it has printed in this turn.
+  printed: Printing = Printing {},
   // How much it has printed since it stopped running.
   last_bytes: Size = 0,
   is_paused: Bool = false,
@@ -127,11 +127,18 @@ pub fn run(plan: Plan, max_running: JobCount, signals: SignalQueue) -> Finished 
     has_started = runner.start_job(signals)
     runner.pace_jobs()
     if runner.active.is_empty() and runner.log.is_empty() { break }
+    began = Clock.monotonic()
     wait = if has_started { 0s } else { runner.time_to_next_deadline() }
     (_, received, _) =
       tasks.race(() => runner.commands.wait(), () => signals.next(wait), () => runner.log.wait())
     if received is some(signal) { runner.take_signal(signal) }
     events = runner.take_events()
+
+    // Then the time wasn't spent idle, but on taking up a new job or collecting an old one.
+    if has_started or events.any(event => event is :exited(_, _)) {
+      runner.turn.add_overhead(began, Clock.monotonic())
+    }
+
     runner.end_turn(signals)
     for event in take events { runner.handle(event) }
     runner.stop_jobs()
@@ -167,8 +174,7 @@ fn Runner.take_events(edit self) -> List<children.Event<JobId>> {
   var events = List<children.Event<JobId>>()
   while @commands.next() is some(event) {
     if event is :output(id, bytes) | :error(id, bytes) {
-      @turn.add_printed(bytes.size)
-      @active[id].printed += bytes.size
+      @turn.add_printed(bytes, edit @active[id].printed)
     }
 
     events.push(event)
@@ -185,7 +191,7 @@ fn Runner.end_turn(edit self, signals: SignalQueue) {
   @take_signals(signals)
   for _, edit job in @active {
     job.time_left -= @turn.charge(now, job.started, job.printed)
-    job.printed = 0
+    job.printed = Printing {}
   }
 
   @turn = @turn.next(now)

@@ -7,12 +7,18 @@ pub const tick = 100ms
 // A pipe that has no more than this in it can't be full, even if the system is short of pipes.
 const pipe_room = 4096
 
+// A line takes the runner about as long as this many bytes do.
+const line_work = 50
+
+// What one job has printed in a turn, and how much work that is for the runner.
+pub data Printing { size: Size = 0, work: Size = 0 }
+
 pub type Turn {
   began: MonotonicTime,
   // How much of it went to starting and settling jobs.
   overhead: Duration = 0s,
-  // How much the jobs have printed in it.
-  printed: Size = 0,
+  // The work of all that the jobs have printed in it.
+  work: Size = 0,
 }
   claim @overhead >= 0s
 
@@ -36,29 +42,39 @@ pub fn Turn.add_conditions(edit self, from: MonotonicTime, to: MonotonicTime) {
   if to - from > tick { @forget(to) } else { @add_overhead(from, to) }
 }
 
-pub fn Turn.add_printed(edit self, size: Size) { @printed += size }
+pub fn Turn.add_printed(edit self, bytes: [u8], edit printed: Printing) {
+  work = bytes.size + line_work * bytes.count(byte => byte == '\n')
+  @work += work
+  printed.size += bytes.size
+  printed.work += work
+}
 
-// Returns the time that counts against a job that printed this much in the turn. If that could have
+// Returns the time that counts against a job that printed this in the turn. If that could have
 // filled a pipe, the job may have been waiting all along. Then it only pays for its share of the
 // printing, so that one that prints forever still runs out of time.
-pub fn Turn.charge(self, now: MonotonicTime, started: MonotonicTime, printed: Size) -> Duration {
-  require printed <= @printed
+pub fn Turn.charge(
+  self,
+  now: MonotonicTime,
+  started: MonotonicTime,
+  printed: Printing,
+) -> Duration {
+  require printed.size <= printed.work <= @work
 
   // No job is charged for time that's been forgotten, or that came before it started.
   claim 0s <= result <= max(now - max(@began, started), 0s)
 
   // One that can't have been waiting is charged for all the rest.
-  claim if printed <= pipe_room { result >= now - max(@began, started) }
+  claim if printed.size <= pipe_room { result >= now - max(@began, started) }
 
   // One that may have been isn't charged for starting or settling others, or for what they printed.
-  claim if printed > pipe_room {
-    result.micros() * @printed <= max(now - @began - @overhead, 0s).micros() * printed
+  claim if printed.size > pipe_room {
+    result.micros() * @work <= max(now - @began - @overhead, 0s).micros() * printed.work
   }
 
   elapsed = max(now - max(@began, started), 0s)
-  if printed <= pipe_room { return elapsed }
+  if printed.size <= pipe_room { return elapsed }
   printing = max(now - @began - @overhead, 0s)
 
   // Its own share is brief, unless the runner was stuck, as on a log that blocks.
-  min(printing * printed / @printed, min(elapsed, tick))
+  min(printing * printed.work / @work, min(elapsed, tick))
 }
