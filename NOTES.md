@@ -71,6 +71,7 @@ None.
   has ended, which takes up to a tenth of a second, or one second with 2,000 jobs running.
 - A job is taken to have been waiting for the runner if it printed over 4 KB between two reads. Conditions count
   as huge if they take over a tenth of a second. As much again before them, or before a Ctrl-Z, may go uncounted.
+- A job that reads the terminal is killed five seconds after its SIGTERM by the clock, even across a Ctrl-Z.
 - If standard error is closed, the run goes on. If it's only unread, the report and the exit wait for it, even
   after a signal. A signal in that wait still cancels the run, though every job keeps its outcome.
 - If the system won't let standard error be opened a second time, the run waits whenever it's unread.

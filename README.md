@@ -188,8 +188,9 @@ The rules below are proved for any pipeline and any order of events. They all sh
   seen to be cut off. Seeing that is only tested, and so is setting the output otherwise.
 - A cancel only stops the commands of the jobs that it canceled. Neither a cancel nor a timeout stops a command
   without first checking that it's still running.
-- A timeout only stops a command, and the runner only kills a job's processes, once the job's count of time has run
-  out. That the count is right is only tested, apart from the bounds on one turn of the runner's loop in src/turn.stet.
+- A timeout only stops a command, and leftover or stopped processes are only killed, once the job's count of time has
+  run out. That leaves out a job that needed the terminal. That the count is right is only tested, apart from the
+  bounds on one turn of the runner's loop in src/turn.stet.
 - The verdict is "passed" exactly when the run wasn't canceled and every job passed, was skipped or was
   tolerated, and then no job that was due was left out. It's "failed" exactly when a job failed that wasn't
   tolerated.
