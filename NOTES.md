@@ -1,7 +1,9 @@
 # Notes
 
 ## Open questions about the spec
-None.
+- If a job is stopped in the middle of an `::output` line, and its trap then prints a line ending, does the line
+  count? It does here, like any line that has an ending, since the runner can't tell that from a job that finishes
+  its line. So a trap's `echo` can complete half a value.
 
 ## Rules that must always hold
 1. Each combination that survives the exclusions becomes exactly one job, and nothing else becomes one.
@@ -63,7 +65,6 @@ None.
 - A leftover process that has given up both standard output and standard error can't print for its job. So
   killing it doesn't keep a last line with no line ending from setting an output. Nor does an outside process
   that holds only standard error, though one that holds standard output does.
-- A line that has an ending counts even if its job was stopped, and even if a trap printed that ending.
 - A job has no standard input, and fails if it reads the terminal. What it leaves running gets one second
   to end, so that a `tee` can pass on its last lines, and is then killed. So a job can't start a server for a
   later one. Until they're gone the job keeps its slot, and its failure cancels no siblings. But its outcome
